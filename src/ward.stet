@@ -1,0 +1,49 @@
+// Lanes, the collectors who serve them, and how long the work is expected to take.
+
+// The upper bounds are far beyond any real round. They keep the estimates from overflowing.
+pub type Households = Int where 0 <= it <= 100_000
+pub type Kilograms = Int where 0 <= it <= 100_000
+pub type Coordinate = Int where -10_000_000 <= it <= 10_000_000
+pub type CartSize = Kilograms where it >= 1
+pub type ServingTime = Int where 1 <= it <= 86_400
+pub type WalkingSpeed = Int where 1 <= it <= 10_000
+pub type UnloadingTime = Int where 0 <= it <= 1440
+
+// Metres east and north of any point that the whole ward agrees on.
+pub data Place { x: Coordinate, y: Coordinate }
+
+// A collector enters and leaves a lane at its `place`. `kg` is the load that's expected there.
+pub data Lane { name: Text, households: Households, kg: Kilograms, place: Place }
+
+pub data Collector {
+  name: Text,
+  cart_kg: CartSize,
+  seconds_per_household: ServingTime,
+  metres_per_minute: WalkingSpeed,
+  unload_minutes: UnloadingTime,  // To the feeder point and back.
+}
+
+// A cart follows the streets, so this goes along the two axes and not as the crow flies.
+pub fn metres_between(a: Place, b: Place) -> Int { (a.x - b.x).abs() + (a.y - b.y).abs() }
+
+pub fn Collector.seconds_to_walk(self, from: Place, to: Place) -> Int {
+  (metres_between(from, to) * 60).ceil_div(@metres_per_minute)
+}
+
+pub fn Collector.seconds_to_serve(self, lane: Lane) -> Int {
+  lane.households * @seconds_per_household
+}
+
+// The time to walk to each of `lanes` in turn and serve it, with a trip to unload whenever the cart
+// overflows. The last cartful's trip doesn't count, since no household waits for it.
+pub fn Collector.seconds_to_finish(self, start: Place, load: Kilograms, lanes: [Lane]) -> Int {
+  var seconds = 0, here = start, kg: Int = load
+  for lane in lanes {
+    seconds += @seconds_to_walk(here, lane.place) + @seconds_to_serve(lane)
+    here = lane.place
+    kg += lane.kg
+  }
+
+  trips = if kg == 0 { 0 } else { (kg - 1) / @cart_kg }
+  seconds + trips * @unload_minutes * 60
+}
