@@ -1,0 +1,140 @@
+// One route file: its lanes in order, and who holds which stretch of them.
+//
+// A lane never leaves its route. Only the boundaries between stretches move, so that every change
+// is a change to one file, and needs one lock and one save.
+import ./ward { Collector, Households, Kilograms, Lane, Place }
+
+// A collector as last heard from. The stretch that has their highest `turn` is their present one.
+pub data Worker {
+  collector: Collector,
+  turn: Size,
+  place: Place,
+  load: Kilograms,
+  since: Moment,  // When they began the lane that they're in, or set out for the next.
+}
+
+// A finished lane. `households` leaves out those where nobody was home.
+pub data Visit { households: Households, finished: Moment }
+
+// The lanes `first..end`. They're worked in order, so `visits[i]` is the visit to lane `first + i`.
+pub data Stretch {
+  worker: Worker,
+  first: Size,
+  end: Size,
+  visits: List<Visit> = [],
+  is_serving: Bool = false,
+}
+
+pub fn Stretch.first_unfinished(self) -> Int { @first + @visits.size }
+
+pub fn Stretch.first_unbegun(self) -> Int {
+  @first_unfinished() + if @is_serving { 1 } else { 0 }
+}
+
+pub fn Stretch.has_work(self) -> Bool { @first_unfinished() < @end }
+
+pub type Route { pub readonly lanes: List<Lane>, pub readonly stretches: List<Stretch> }
+  // A stretch includes every lane that its collector has begun.
+  claim every stretch in @stretches { stretch.first_unbegun() <= stretch.end <= @lanes.size }
+
+  // Every lane, and so every household, belongs to exactly one stretch.
+  claim every lane in 0..@lanes.size {
+    @stretches.count(stretch => stretch.first <= lane and lane < stretch.end) == 1
+  }
+
+  // Nobody is credited with more households than a lane has.
+  claim every stretch in @stretches {
+    every i in 0..stretch.visits.size {
+      stretch.visits[i].households <= @lanes[stretch.first + i].households
+    }
+  }
+
+  claim every method { keeps_work(old self, self) }
+
+// No lane is added or lost, a lane that was begun stays with its collector, and no credit changes.
+pub spec fn keeps_work(was: Route, now: Route) -> Bool {
+  now.lanes == was.lanes
+    and now.stretches.size >= was.stretches.size
+    and every i in 0..was.stretches.size { continues(was.stretches[i], now.stretches[i]) }
+}
+
+spec fn continues(was: Stretch, now: Stretch) -> Bool {
+  now.worker.collector == was.worker.collector
+    and now.first == was.first
+    and now.end >= was.first + was.visits.size + (if was.is_serving { 1 } else { 0 })
+    and (not was.is_serving or now.is_serving or now.visits.size > was.visits.size)
+    and now.visits.size >= was.visits.size
+    and every i in 0..was.visits.size { now.visits[i] == was.visits[i] }
+}
+
+pub table Refusal | message: Str {
+  already_serving | "finish this lane first"
+  nothing_left    | "you have no lane left to begin"
+  not_serving     | "you haven't begun a lane"
+  too_many        | "the lane doesn't have that many households"
+  overloaded      | "your cart doesn't hold that much"
+}
+
+pub fn Route.new(owner: Collector, start: Place, take lanes: List<Lane>, now: Moment) -> Route {
+  worker = Worker { collector: owner, turn: 0, place: start, load: 0, since: now }
+  stretch = Stretch { worker, first: 0, end: lanes.size }
+  Route { lanes, stretches: [stretch] }
+}
+
+// The lane that the stretch's collector is in, or else the one to go to.
+pub fn Route.next_lane(self, stretch: Stretch) -> read Lane? {
+  if stretch.has_work() { @lanes[stretch.first_unfinished()] } else { none }
+}
+
+pub fn Route.begin(edit self, index: Size, now: Moment) {
+  require index < @stretches.size
+  claim if fails { self == old self } else { @stretches[index].is_serving }
+
+  edit stretch = @stretches[index]
+  if stretch.is_serving { fail Refusal.already_serving }
+  if not stretch.has_work() { fail Refusal.nothing_left }
+
+  stretch.is_serving = true
+  stretch.worker.place = @lanes[stretch.first_unfinished()].place
+  stretch.worker.since = now
+}
+
+// Ends the begun lane, and credits `served` households, or all of them if that's none.
+pub fn Route.finish(edit self, index: Size, served: Households?, now: Moment) {
+  require index < @stretches.size
+  spec was = (old @stretches)[index]
+  claim if fails { self == old self }
+  claim succeeds
+    == (was.is_serving and (served else 0) <= @lanes[was.first_unfinished()].households)
+  claim if succeeds {
+    households = served else @lanes[was.first_unfinished()].households
+    @stretches[index].visits == was.visits + [Visit { households, finished: now }]
+  }
+
+  claim @stretches.size == old @stretches.size
+  claim every other in 0..@stretches.size {
+    other == index or @stretches[other] == (old @stretches)[other]
+  }
+
+  edit stretch = @stretches[index]
+  if not stretch.is_serving { fail Refusal.not_serving }
+  lane = @lanes[stretch.first_unfinished()]
+  households = served else lane.households
+  if households > lane.households { fail Refusal.too_many }
+
+  stretch.visits.push(Visit { households, finished: now })
+  stretch.is_serving = false
+  stretch.worker.since = now
+
+  // A cart that should have overflowed counts as full until its collector says otherwise. To guess
+  // that it was emptied could give them a stretch that doesn't fit.
+  stretch.worker.load = min(stretch.worker.load + lane.kg, stretch.worker.collector.cart_kg)
+}
+
+pub fn Route.set_load(edit self, index: Size, load: Kilograms) {
+  require index < @stretches.size
+
+  edit worker = @stretches[index].worker
+  if load > worker.collector.cart_kg { fail Refusal.overloaded }
+  worker.load = load
+}
