@@ -2,6 +2,8 @@
 //
 // A lane never leaves its route. Only the boundaries between stretches move, so that every change
 // is a change to one file, and needs one lock and one save.
+part splitting
+
 import ./ward { Collector, Households, Kilograms, Lane, Place }
 
 // A collector as last heard from. The stretch that has their highest `turn` is their present one.
@@ -23,7 +25,11 @@ pub data Stretch {
   end: Size,
   visits: List<Visit> = [],
   is_serving: Bool = false,
+  handover: Handover? = none,  // None for the route's own collector.
 }
+
+// How a stretch came to its collector. The size is what was taken, before any later split.
+pub data Handover { from: Text, at: Moment, lane_count: Size, seconds_saved: Int }
 
 pub fn Stretch.first_unfinished(self) -> Int { @first + @visits.size }
 

@@ -42,3 +42,71 @@ test "a cart stays full until it's said to be emptied" {
   route.set_load(0, 5)
   expect route.stretches[0].worker.load == 5
 }
+
+// Four lanes of ten minutes and 10 kg each, a minute's walk apart.
+fn four_lanes() -> Route {
+  Route.new(collector("asha"), east(0), [lane(0), lane(60), lane(120), lane(180)], dawn)
+}
+
+fn helper_at(x: ward.Coordinate, load: Kilograms = 0, name: Str = "bala") -> Worker {
+  Worker { collector: collector(name), turn: 0, place: east(x), load, since: dawn }
+}
+
+fn everyone(now: Moment = dawn) -> Situation {
+  Situation { now, on_duty: Set.of(["asha", "bala", "chhaya"]) }
+}
+
+fn nobody() -> Situation { Situation { now: dawn, on_duty: Set() } }
+
+fn Route.bounds(self) -> List<(Int, Int)> { @stretches.map(s => (Int(s.first), Int(s.end))) }
+
+test "a helper who's close by takes half" {
+  var route = four_lanes()
+  expect route.split(helper_at(120), everyone())?.seconds_saved == 22 * 60
+  expect route.bounds() == [(0, 2), (2, 4)]
+  expect route.stretches[1].worker.turn == 1
+  expect route.stretches[1].handover
+    == Handover { from: "asha", at: dawn, lane_count: 2, seconds_saved: 22 * 60 }
+}
+
+test "a longer walk means a shorter stretch, and then none" {
+  expect four_lanes().best_offer(helper_at(180 + 20 * 60), everyone())?.cut == 3
+  expect four_lanes().best_offer(helper_at(180 + 33 * 60 - 1), everyone())?.seconds_saved == 1
+  expect four_lanes().best_offer(helper_at(180 + 33 * 60), everyone()) is none
+}
+
+test "a fuller cart means a shorter stretch, and then none" {
+  expect four_lanes().best_offer(helper_at(120, 80), everyone())?.cut == 2
+  expect four_lanes().best_offer(helper_at(120, 81), everyone())?.cut == 3
+  expect four_lanes().best_offer(helper_at(120, 91), everyone()) is none
+}
+
+test "an absent owner loses all that fits, but not a begun lane" {
+  var route = four_lanes()
+  expect route.best_offer(helper_at(9000), nobody())?.cut == 0
+  expect route.best_offer(helper_at(9000, 70), nobody())?.cut == 1
+  route.begin(0, dawn)
+  expect route.split(helper_at(0), nobody())?.cut == 1
+  expect route.split(helper_at(0, name: "chhaya"), everyone())?.index == 1
+  expect route.stretches[0].end == 1
+}
+
+test "an absent owner is helped before one who's at work" {
+  var route = four_lanes()
+  _ = route.split(helper_at(180, 90), everyone())
+  without_bala = Situation { now: dawn, on_duty: Set.of(["asha"]) }
+  expect route.best_offer(helper_at(0, name: "chhaya"), everyone())?.index == 0
+  expect route.best_offer(helper_at(0, name: "chhaya"), without_bala)?.index == 1
+}
+
+test "time that has passed shortens only the lane that's under way" {
+  var route = four_lanes()
+  route.begin(0, dawn)
+  for (passed, minutes) in [(-1h, 43), (0s, 43), (4m, 39), (10m, 33), (9000h, 33)] {
+    expect seconds_left(route.lanes, route.stretches[0], 4, everyone(dawn + passed)) == minutes * 60
+  }
+}
+
+test "an empty route has nothing to offer" {
+  expect Route.new(collector("asha"), east(0), [], dawn).best_offer(helper_at(0), nobody()) is none
+}

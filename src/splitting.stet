@@ -1,0 +1,124 @@
+// When a helper may take the far end of a stretch, and where the boundary goes.
+part of route
+
+// An owner who's off duty is expected back tomorrow. With "never", taking only a part of their
+// stretch couldn't bring the pair's finish earlier.
+const absence_seconds = 24 * 60 * 60
+
+// The facts of the moment that an estimate depends on.
+pub data Situation { now: Moment, on_duty: Set<Text> }
+
+pub fn Situation.is_absent(self, stretch: Stretch) -> Bool {
+  not @on_duty.has(stretch.worker.collector.name)
+}
+
+// The lanes of stretch `index` from `cut` on, which a helper could take.
+pub data Offer {
+  index: Size,
+  cut: Size,
+  is_owner_absent: Bool,
+  metres_away: Int,
+  seconds_saved: Int,
+}
+
+// Lower is better. An absent owner's lanes come first, since nobody else is going to serve them.
+pub fn Offer.rank(self) -> (Bool, Int) {
+  if @is_owner_absent { (false, @metres_away) } else { (true, -@seconds_saved) }
+}
+
+// How long the stretch's collector would still need, if it ended at `end`.
+pub fn seconds_left(lanes: [Lane], stretch: Stretch, end: Int, situation: Situation) -> Int {
+  left = lanes[stretch.first_unfinished()..end]
+  next = left.first() else return 0
+  Worker { collector, place, load, since, .. } = stretch.worker
+
+  // Time that has passed only shortens the step that's under way. The clock may have been set back.
+  step = if stretch.is_serving {
+    collector.seconds_to_serve(next)
+  } else {
+    collector.seconds_to_walk(place, next.place)
+  }
+
+  spent = min(max((situation.now - since).seconds(), 0), step)
+  wait = if situation.is_absent(stretch) { absence_seconds } else { 0 }
+  wait + collector.seconds_to_finish(place, load, left) - spent
+}
+
+// When the later of the two would finish, if the helper took the stretch's lanes from `cut` on.
+fn pair_seconds(
+  lanes: [Lane],
+  stretch: Stretch,
+  cut: Int,
+  helper: Worker,
+  situation: Situation,
+) -> Int {
+  max(
+    seconds_left(lanes, stretch, cut, situation),
+    helper.collector.seconds_to_finish(helper.place, helper.load, lanes[cut..stretch.end]),
+  )
+}
+
+// The first lane from which the rest of the stretch is unbegun, and fits in the helper's cart.
+fn earliest_cut(lanes: [Lane], stretch: Stretch, helper: Worker) -> Int {
+  var cut: Int = stretch.end, room = helper.collector.cart_kg - helper.load
+  while cut > stretch.first_unbegun() and lanes[cut - 1].kg <= room {
+    cut -= 1
+    room -= lanes[cut].kg
+  }
+
+  cut
+}
+
+// The cut that brings the pair's finish earliest. Of two that tie, it's the one that takes less.
+fn Route.offer_in(self, index: Size, helper: Worker, situation: Situation) -> Offer? {
+  stretch = @stretches[index]
+  alone = seconds_left(@lanes, stretch, stretch.end, situation)
+  var best_cut: Int = stretch.end, best_seconds = alone
+  for cut in reverse earliest_cut(@lanes, stretch, helper)..stretch.end {
+    seconds = pair_seconds(@lanes, stretch, cut, helper, situation)
+    if seconds < best_seconds { (best_cut, best_seconds) = (cut, seconds) }
+  }
+
+  if best_cut == stretch.end { return none }
+
+  Offer {
+    index,
+    cut: best_cut,
+    is_owner_absent: situation.is_absent(stretch),
+    metres_away: ward.metres_between(helper.place, @lanes[best_cut].place),
+    seconds_saved: alone - best_seconds,
+  }
+}
+
+pub fn Route.best_offer(self, helper: Worker, situation: Situation) -> Offer? {
+  var best: Offer? = none
+  for index in 0..@stretches.size {
+    offer = @offer_in(index, helper, situation) else continue
+    if best is some(rival) and rival.rank() <= offer.rank() { continue }
+    best = offer
+  }
+
+  best
+}
+
+// Gives the helper the best stretch that's on offer, as this route's last stretch. It takes no
+// Offer, because one that was worked out before the route was locked may be stale.
+pub fn Route.split(edit self, helper: Worker, situation: Situation) -> Offer? {
+  offer = try @best_offer(helper, situation)
+  edit owned = @stretches[offer.index]
+  taken = Stretch {
+    worker: Worker { ..helper, turn: helper.turn + 1, since: situation.now },
+    first: offer.cut,
+    end: owned.end,
+    handover: Handover {
+      from: owned.worker.collector.name,
+      at: situation.now,
+      lane_count: owned.end - offer.cut,
+      seconds_saved: offer.seconds_saved,
+    },
+  }
+
+  owned.end = offer.cut
+  @stretches.push(taken)
+  offer
+}
