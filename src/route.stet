@@ -2,7 +2,7 @@
 //
 // A lane never leaves its route. Only the boundaries between stretches move, so that every change
 // is a change to one file, and needs one lock and one save.
-part splitting
+part splitting, split_rules
 
 import ./ward { Collector, Households, Kilograms, Lane, Place }
 

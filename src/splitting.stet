@@ -28,6 +28,9 @@ pub fn Offer.rank(self) -> (Bool, Int) {
 
 // How long the stretch's collector would still need, if it ended at `end`.
 pub fn seconds_left(lanes: [Lane], stretch: Stretch, end: Int, situation: Situation) -> Int {
+  require stretch.first_unfinished() <= end <= lanes.size
+  claim result == owner_finish(lanes, stretch, end, situation)
+
   left = lanes[stretch.first_unfinished()..end]
   next = left.first() else return 0
   Worker { collector, place, load, since, .. } = stretch.worker
@@ -52,6 +55,9 @@ fn pair_seconds(
   helper: Worker,
   situation: Situation,
 ) -> Int {
+  require stretch.first_unfinished() <= cut <= stretch.end <= lanes.size
+  claim result == pair_finish(lanes, stretch, cut, helper, situation)
+
   max(
     seconds_left(lanes, stretch, cut, situation),
     helper.collector.seconds_to_finish(helper.place, helper.load, lanes[cut..stretch.end]),
@@ -60,8 +66,18 @@ fn pair_seconds(
 
 // The first lane from which the rest of the stretch is unbegun, and fits in the helper's cart.
 fn earliest_cut(lanes: [Lane], stretch: Stretch, helper: Worker) -> Int {
+  require stretch.first_unbegun() <= stretch.end <= lanes.size
+  claim stretch.first_unbegun() <= result <= stretch.end
+  claim every cut in stretch.first_unbegun()..stretch.end {
+    fits(lanes[cut..stretch.end], helper) == (cut >= result)
+  }
+
   var cut: Int = stretch.end, room = helper.collector.cart_kg - helper.load
   while cut > stretch.first_unbegun() and lanes[cut - 1].kg <= room {
+    invariant room
+      == helper.collector.cart_kg - helper.load - lanes[cut..stretch.end].sum(lane => lane.kg)
+    invariant cut == stretch.end or room >= 0
+
     cut -= 1
     room -= lanes[cut].kg
   }
@@ -71,10 +87,37 @@ fn earliest_cut(lanes: [Lane], stretch: Stretch, helper: Worker) -> Int {
 
 // The cut that brings the pair's finish earliest. Of two that tie, it's the one that takes less.
 fn Route.offer_in(self, index: Size, helper: Worker, situation: Situation) -> Offer? {
+  require index < @stretches.size
+  spec owned = @stretches[index]
+  claim if result is some(offer) {
+    offer.index == index and is_allowed(@lanes, owned, offer.cut, helper, situation)
+  }
+
+  // No allowed cut is overlooked, and none is better.
+  claim every cut in 0..@lanes.size {
+    if is_allowed(@lanes, owned, cut, helper, situation) {
+      result is some(offer)
+        and pair_finish(@lanes, owned, offer.cut, helper, situation)
+          <= pair_finish(@lanes, owned, cut, helper, situation)
+    }
+  }
+
   stretch = @stretches[index]
   alone = seconds_left(@lanes, stretch, stretch.end, situation)
   var best_cut: Int = stretch.end, best_seconds = alone
   for cut in reverse earliest_cut(@lanes, stretch, helper)..stretch.end {
+    invariant best_cut == stretch.end or is_allowed(@lanes, stretch, best_cut, helper, situation)
+    invariant best_seconds
+      == if best_cut == stretch.end {
+        alone
+      } else {
+        pair_finish(@lanes, stretch, best_cut, helper, situation)
+      }
+
+    invariant every later in cut..stretch.end {
+      best_seconds <= pair_finish(@lanes, stretch, later, helper, situation)
+    }
+
     seconds = pair_seconds(@lanes, stretch, cut, helper, situation)
     if seconds < best_seconds { (best_cut, best_seconds) = (cut, seconds) }
   }
@@ -91,6 +134,15 @@ fn Route.offer_in(self, index: Size, helper: Worker, situation: Situation) -> Of
 }
 
 pub fn Route.best_offer(self, helper: Worker, situation: Situation) -> Offer? {
+  claim if result is some(offer) {
+    offer.index < @stretches.size
+      and is_allowed(@lanes, @stretches[offer.index], offer.cut, helper, situation)
+  }
+
+  claim if result is none {
+    every stretch in @stretches { not can_split(@lanes, stretch, helper, situation) }
+  }
+
   var best: Offer? = none
   for index in 0..@stretches.size {
     offer = @offer_in(index, helper, situation) else continue
@@ -104,6 +156,30 @@ pub fn Route.best_offer(self, helper: Worker, situation: Situation) -> Offer? {
 // Gives the helper the best stretch that's on offer, as this route's last stretch. It takes no
 // Offer, because one that was worked out before the route was locked may be stale.
 pub fn Route.split(edit self, helper: Worker, situation: Situation) -> Offer? {
+  // A helper is turned away only if no split is allowed, and then nothing changes.
+  claim if result is none {
+    self == old self
+      and every stretch in @stretches { not can_split(@lanes, stretch, helper, situation) }
+  }
+
+  claim if result is some(offer) {
+    was = (old @stretches)[offer.index]
+    kept = @stretches[offer.index]
+    taken = @stretches[@stretches.size - 1]
+    alone = owner_finish(@lanes, was, was.end, situation)
+
+    // The helper gets the far end, all unbegun, and the owner keeps the rest.
+    @stretches.size == (old @stretches.size) + 1
+      and taken.worker.collector == helper.collector
+      and was.first_unbegun() <= taken.first < taken.end
+      and taken.end == was.end
+      and kept == Stretch { ..was, end: taken.first }
+      and fits(@lanes[taken.first..taken.end], helper)
+      // Each of the two is expected to finish before the owner would have done alone.
+      and owner_finish(@lanes, kept, kept.end, situation) < alone
+      and helper_finish(@lanes[taken.first..taken.end], helper) < alone
+  }
+
   offer = try @best_offer(helper, situation)
   edit owned = @stretches[offer.index]
   taken = Stretch {

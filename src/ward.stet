@@ -37,8 +37,14 @@ pub fn Collector.seconds_to_serve(self, lane: Lane) -> Int {
 // The time to walk to each of `lanes` in turn and serve it, with a trip to unload whenever the cart
 // overflows. The last cartful's trip doesn't count, since no household waits for it.
 pub fn Collector.seconds_to_finish(self, start: Place, load: Kilograms, lanes: [Lane]) -> Int {
+  claim result == expected_work(self, start, load, lanes)
+
   var seconds = 0, here = start, kg: Int = load
-  for lane in lanes {
+  for done, lane in lanes {
+    invariant seconds == time_on_foot(self, start, lanes[..done])
+    invariant here == last_place(start, lanes[..done])
+    invariant kg == load + lanes[..done].sum(each_lane => each_lane.kg)
+
     seconds += @seconds_to_walk(here, lane.place) + @seconds_to_serve(lane)
     here = lane.place
     kg += lane.kg
@@ -46,4 +52,22 @@ pub fn Collector.seconds_to_finish(self, start: Place, load: Kilograms, lanes: [
 
   trips = if kg == 0 { 0 } else { (kg - 1) / @cart_kg }
   seconds + trips * @unload_minutes * 60
+}
+
+// The same estimate for claims, in arithmetic that can't overflow.
+pub spec fn expected_work(collector: Collector, start: Place, load: Int, lanes: [Lane]) -> Int {
+  cartfuls = (load + lanes.sum(lane => lane.kg)).ceil_div(collector.cart_kg)
+  time_on_foot(collector, start, lanes) + max(cartfuls - 1, 0) * collector.unload_minutes * 60
+}
+
+spec fn time_on_foot(collector: Collector, start: Place, lanes: [Lane]) -> Int {
+  last = lanes.last() else return 0
+  earlier = lanes[..lanes.size - 1]
+  time_on_foot(collector, start, earlier)
+    + collector.seconds_to_walk(last_place(start, earlier), last.place)
+    + collector.seconds_to_serve(last)
+}
+
+spec fn last_place(start: Place, lanes: [Lane]) -> Place {
+  if lanes.size == 0 { start } else { lanes[lanes.size - 1].place }
 }
