@@ -110,3 +110,68 @@ test "time that has passed shortens only the lane that's under way" {
 test "an empty route has nothing to offer" {
   expect Route.new(collector("asha"), east(0), [], dawn).best_offer(helper_at(0), nobody()) is none
 }
+
+// A plain model of the search, which loads the cart a kilogram at a time and tries every cut.
+type Small = Int where 0 <= it <= 9
+data SmallLane { x: Small, y: Small, households: Small, kg: Small }
+data SmallWorker { x: Small, cart: Small, load: Small, pace: Small }
+
+fn SmallLane.lane(self) -> Lane {
+  Lane { name: "", households: @households, kg: @kg, place: Place { x: @x * 50, y: @y * 50 } }
+}
+
+fn SmallWorker.worker(self, name: Str) -> Worker {
+  person = Collector { ..collector(name, @cart * 4 + 9), seconds_per_household: 30 + @pace * 10 }
+  Worker { collector: person, turn: 0, place: east(@x * 50), load: @load, since: dawn }
+}
+
+fn model_seconds(worker: Worker, lanes: [Lane]) -> Int {
+  var seconds = 0, here = worker.place, load: Int = worker.load
+  for stop in lanes {
+    seconds += (stop.place.x - here.x).abs() + (stop.place.y - here.y).abs()
+    seconds += stop.households * worker.collector.seconds_per_household
+    here = stop.place
+    for _ in 0..stop.kg {
+      if load == worker.collector.cart_kg { (load, seconds) = (0, seconds + 600) }
+      load += 1
+    }
+  }
+
+  seconds
+}
+
+test "the boundary is where a plain model puts it" (
+  small_lanes: List<SmallLane>,
+  small_owner: SmallWorker,
+  small_helper: SmallWorker,
+  has_begun: Bool,
+  is_absent: Bool,
+) {
+  lanes = small_lanes.map(small => small.lane())
+  helper = small_helper.worker("bala")
+  var owner = small_owner.worker("asha"), first_free = 0
+  var route = Route.new(owner.collector, owner.place, lanes, dawn)
+  route.set_load(0, owner.load)
+  if has_begun and not lanes.is_empty() {
+    route.begin(0, dawn)
+    (owner.place, first_free) = (lanes[0].place, 1)
+  }
+
+  // Each choice is the pair's finish and the number of lanes taken, and the first is no split.
+  var choices = List<(Int, Int)>()
+  for cut in reverse first_free..=lanes.size {
+    if lanes[cut..].sum(stop => stop.kg) + helper.load > helper.collector.cart_kg { continue }
+    owner_seconds = model_seconds(owner, lanes[..cut])
+      + if is_absent and cut > 0 { 86_400 } else { 0 }
+    choices.push((max(owner_seconds, model_seconds(helper, lanes[cut..])), lanes.size - cut))
+  }
+
+  (finish, taken) = choices.sorted()[0]
+  offer = route.split(helper, if is_absent { nobody() } else { everyone() })
+  if taken == 0 {
+    expect offer is none
+  } else {
+    expect offer?.seconds_saved == choices[0].0 - finish
+    expect route.bounds() == [(0, lanes.size - taken), (lanes.size - taken, lanes.size)]
+  }
+}
