@@ -4,6 +4,7 @@
 // is a change to one file, and needs one lock and one save.
 part splitting, split_rules
 
+import json { Json }
 import ./ward { Collector, Households, Kilograms, Lane, Place }
 
 // A collector as last heard from. The stretch that has their highest `turn` is their present one.
@@ -44,6 +45,7 @@ pub type Route { pub readonly lanes: List<Lane>, pub readonly stretches: List<St
   claim every stretch in @stretches { stretch.first_unbegun() <= stretch.end <= @lanes.size }
 
   // Every lane, and so every household, belongs to exactly one stretch.
+  // allow(slow-guard): a route has only one stretch for each cartful that a helper took.
   claim every lane in 0..@lanes.size {
     @stretches.count(stretch => stretch.first <= lane and lane < stretch.end) == 1
   }
@@ -56,6 +58,8 @@ pub type Route { pub readonly lanes: List<Lane>, pub readonly stretches: List<St
   }
 
   claim every method { keeps_work(old self, self) }
+
+pub Route is Json { is_saved = true }
 
 // No lane is added or lost, a lane that was begun stays with its collector, and no credit changes.
 pub spec fn keeps_work(was: Route, now: Route) -> Bool {

@@ -1,0 +1,54 @@
+// The folder that a day's processes share.
+//
+//   day.json           when the day was opened, and who is in the crew
+//   routes/NAME.json   NAME's route, with whatever stretches others have taken from it
+//   locks/NAME.route   locked by whoever is changing that route
+//   locks/NAME.duty    locked by NAME's process for as long as it runs
+import error
+import file_trees
+import io
+import json { Json }
+import system
+import ./route { Route }
+
+data Settings { opened: Moment, crew: List<Text> }
+
+Settings is Json { is_saved = true }
+
+pub type Day { folder: Path, settings: Settings }
+
+// The folder appears whole or not at all, and never in place of one that exists.
+pub fn create(folder: Path, opened: Moment, routes: Map<Text, Route>) {
+  settings = Settings { opened, crew: routes.keys() }
+  options = system.TreeOptions { max_total_bytes: system.no_limit, mode: 0o666 }
+  file_trees.save_tree_with(folder, options, (edit tree) => {
+    tree.add_file("day.json", add => add(json.encode(settings)))
+    for name, planned in routes {
+      tree.add_file("routes/{name}.json", add => add(json.encode(planned)))
+      tree.add_file("locks/{name}.route", _ => {})
+      tree.add_file("locks/{name}.duty", _ => {})
+    }
+  }) catch e {
+    fail error.other("can't open the day: {e}")
+  }
+}
+
+fn read_saved<T: Json + Owned>(path: Path) -> T {
+  saved = io.read(path)
+  json.decode_saved<T>(saved) catch e { fail error.other("{path.display()} is damaged: {e}") }
+}
+
+pub fn open(folder: Path) -> Day {
+  Day { folder, settings: read_saved<Settings>("{folder}/day.json") }
+}
+
+pub fn Day.crew(self) -> [Text] { @settings.crew }
+
+// Needs no lock, since a save replaces the whole file in one step.
+pub fn Day.load(self, name: Str) -> Route { read_saved<Route>("{@folder}/routes/{name}.json") }
+
+pub fn Day.load_all(self) -> Map<Text, Route> {
+  var routes = Map<Text, Route>()
+  for name in @crew() { routes[name] = @load(name) }
+  routes
+}

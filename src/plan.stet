@@ -1,0 +1,87 @@
+// Reads the plan for a day: a folder with crew.csv, and routes/NAME.csv for each collector.
+import csv
+import error
+import io
+import system
+import unicode
+import ./route { Route }
+import ./ward {
+  CartSize, Collector, Coordinate, Households, Kilograms, Lane, Place, ServingTime, UnloadingTime,
+  WalkingSpeed,
+}
+
+// It becomes part of a file's name, and is typed on a command line.
+type CollectorName = Text
+  where is_printable(it)
+      and not it.contains("/")
+      and not it.starts_with(".")
+      and not it.starts_with("-"),
+    "has to be printable, with no slash, and no dot or dash at its start"
+
+type LaneName = Text where is_printable(it), "has to be printable, and not blank"
+
+fn is_printable(name: Str) -> Bool {
+  not name.is_blank() and not name.char_list().any(char => char.is_unsafe_to_print())
+}
+
+data CrewRow {
+  name: CollectorName,
+  cart_kg: CartSize,
+  x: Coordinate,
+  y: Coordinate,
+  seconds_per_household: ServingTime = 60,
+  metres_per_minute: WalkingSpeed = 50,
+  unload_minutes: UnloadingTime = 15,
+}
+
+data LaneRow { lane: LaneName, households: Households, kg: Kilograms, x: Coordinate, y: Coordinate }
+
+CrewRow is csv.Csv
+LaneRow is csv.Csv
+
+fn read_rows<Row: csv.Csv + Owned>(path: Path) -> List<Row> {
+  text = io.read_text(path)
+  options = csv.RecordOptions {
+    allow_missing: ["seconds_per_household", "metres_per_minute", "unload_minutes"],
+    trim_cells: true,
+  }
+
+  csv.decode<Row>(text, ',', options) catch e {
+    fail error.other("{path.display()}: {system.unquoted_line("{e}")}")
+  }
+}
+
+// Returns each collector's name and route, in the crew's order.
+pub fn read(folder: Path, now: Moment) -> Map<Text, Route> {
+  var routes = Map<Text, Route>(), crew_keys = Set<Text>(), lane_owners = Map<Text, Text>()
+  for row in read_rows<CrewRow>("{folder}/crew.csv") {
+    CrewRow { name, cart_kg, x, y, seconds_per_household, metres_per_minute, unload_minutes } = row
+    if not crew_keys.add(unicode.name_key(name)) { fail error.other("{name} is in the crew twice") }
+
+    var lanes = List<Lane>()
+    for line in read_rows<LaneRow>("{folder}/routes/{name}.csv") {
+      key = unicode.name_key(line.lane.words().list().join(" "))
+      if lane_owners.get(key) is some(other) {
+        fail error.other("the lane {line.lane} is listed twice: for {other} and for {name}")
+      }
+
+      lane_owners[key] = name
+      place = Place { x: line.x, y: line.y }
+      lanes.push(Lane { name: line.lane, households: line.households, kg: line.kg, place })
+    }
+
+    owner = Collector { name, cart_kg, seconds_per_household, metres_per_minute, unload_minutes }
+    routes[name] = Route.new(owner, Place { x, y }, lanes, now)
+  }
+
+  // The households of a route that was passed over would belong to nobody.
+  for file in io.list_names("{folder}/routes") {
+    (name, some(extension)) = file.cut_last('.') else continue
+    if file.starts_with(".") or extension.lower_ascii() != "csv" { continue }
+    if extension != "csv" or not routes.has(name) {
+      fail error.other("the route {file} belongs to nobody in crew.csv")
+    }
+  }
+
+  routes
+}

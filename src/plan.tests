@@ -1,0 +1,55 @@
+import system { FakeDisk }
+
+const lane_header = "lane,households,kg,x,y\n"
+
+fn disk_with_plan() -> FakeDisk {
+  var disk = FakeDisk.new()
+  disk.files["plan/crew.csv"] = copy "name,cart_kg,x,y\nasha,100,5,-5\nबाळा,80,0,0\n".bytes
+  disk.files["plan/routes/asha.csv"] = concat([lane_header, "\"Peth, north\", 12, 9, 40, 0\r\n"])
+  disk.files["plan/routes/बाळा.csv"] = copy lane_header.bytes
+  disk
+}
+
+with Fs, Disk, FileInfo, FileControl = disk_with_plan()
+
+fn complaint_about(file: Str, text: Str) -> Text {
+  Fs.files["plan/{file}"] = copy text.bytes
+  _ = read("plan", Moment.epoch()) catch e { return "{e}" }
+  "none"
+}
+
+test "a plan gives each collector a route, which may be empty" {
+  routes = read("plan", Moment.epoch())
+  expect routes.keys() == ["asha", "बाळा"]
+  expect routes.get("asha")?.lanes
+    == [Lane { name: "Peth, north", households: 12, kg: 9, place: Place { x: 40, y: 0 } }]
+  expect routes.values()[0].stretches[0].worker.place == Place { x: 5, y: -5 }
+  expect routes.values()[0].stretches[0].worker.collector.unload_minutes == 15
+  expect routes.values()[1].lanes.is_empty()
+}
+
+test "a lane can't be on two routes" {
+  expect complaint_about("routes/बाळा.csv", "{lane_header}\"peth,  North\",1,1,0,0\n")
+    == `the lane "peth,  North" is listed twice: for asha and for "बाळा"`
+}
+
+test "a route can't be left without a collector" {
+  file = each("chhaya.csv", "asha.CSV")
+  expect complaint_about("routes/{file}", lane_header)
+    == "the route {file} belongs to nobody in crew.csv"
+}
+
+test "a mistake in the crew is refused" {
+  (row, expected) = each(
+    ("Asha,100,0,0", `"Asha" is in the crew twice`),
+    ("chhaya,100,0,0", "no such file"),
+    ("../x,100,0,0", "no slash"),
+    ("chhaya,0,0,0", "cart_kg"),
+  )
+  expect complaint_about("crew.csv", "name,cart_kg,x,y\nasha,100,0,0\n{row}\n").contains(expected)
+}
+
+test "a bad number is reported with its file, line and column" {
+  expect complaint_about("routes/asha.csv", "{lane_header}A,1,1,0,0\nB,1,-1,0,0\n")
+    == `"plan/routes/asha.csv": kg: must be 0 to 100000, on line 3`
+}
