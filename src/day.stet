@@ -52,3 +52,45 @@ pub fn Day.load_all(self) -> Map<Text, Route> {
   for name in @crew() { routes[name] = @load(name) }
   routes
 }
+
+pub fn Day.now(self) -> Moment { Clock.now() }
+
+// Every change to a route goes through here. It fails with `busy` if another process has the route
+// locked for all of `wait`. Nobody holds two routes' locks, so there can be no deadlock.
+pub fn Day.change<E>(
+  self,
+  name: Str,
+  wait: Duration,
+  change: fn(edit Route) fails E | io.Error | error.Error,
+) -> Route {
+  _lock = io.lock("{@folder}/locks/{name}.route", wait)
+  was = @load(name)
+  var changed = copy was
+  change(edit changed)
+  if changed != was { @save(name, changed) }
+  changed
+}
+
+fn Day.save(self, name: Str, changed: Route) {
+  io.save("{@folder}/routes/{name}.json", json.encode(changed))
+}
+
+// The kernel releases this lock however the process ends, so it's never stale. It's a range lock
+// and not an flock, because others can ask about one of those without taking it.
+pub type Duty { file: io.File }
+
+pub fn Day.report_for_duty(self, name: Str) -> Duty {
+  if not @settings.crew.has(name) { fail error.other("{name} isn't in the day's crew") }
+
+  file = io.open_to_write("{@folder}/locks/{name}.duty", durable: false)
+  match Disk.lock(file.handle, 0, 1, :exclusive) {
+    :done => {}
+    :failed(:busy) => fail error.other("{name} is already on duty in another process")
+    :failed(reason) => fail file.error(reason)
+  }
+
+  // Their last process may have died in a save, between the rename and the sync. What this one is
+  // about to read and show has to outlast a power cut.
+  io.sync("{@folder}/routes")
+  Duty { file }
+}

@@ -4,10 +4,13 @@ import system
 import ./day
 import ./plan
 import ./record
+import ./session
+import ./shift
 
 // Lets waste collectors who finish early take a stretch of a neighbor's round.
 type Command =
   | open(day: cli.File, plan: cli.File)  // make the folder DAY from the crew and routes in PLAN
+  | work(day: cli.File, name: Text)      // go on duty, and report each lane on standard input
   | record(day: cli.File)                // print the households credited to each collector
 
 Command is cli.Cli
@@ -26,6 +29,7 @@ fn open_day(folder: Path, plan_folder: Path) {
 fn run(command: Command) {
   match command {
     :open(folder, plan_folder) => open_day(folder.path(), plan_folder.path())
+    :work(folder, name) => session.run(shift.start(day.open(folder.path()), name))
     :record(folder) => io.write_stdout(record.credits(day.open(folder.path()).load_all()))
   }
 }

@@ -1,5 +1,8 @@
 // These tests run the real main on a simulated machine.
-import server/scenarios { CommandResult, check_all_or_nothing, read_file, run_command, write_file }
+import server/scenarios {
+  CommandResult, HostProcess, becomes_true, check_all_or_nothing, read_file, run_command,
+  start_command, write_file,
+}
 
 // Everyone takes a minute for each household, and a second for each metre.
 const crew = """
@@ -71,5 +74,81 @@ test "a route file that leaves a lane to nobody is refused" with scenarios {
     result = run_command("record day")
     expect result.exit_code == 1 and result.stdout == ""
     expect result.stderr.contains(`"day/routes/asha.json" is damaged`)
+  })
+}
+
+// Runs a collector's process on these lines, and returns what it printed.
+fn work(name: Str, lines: Str) -> Text {
+  result = run_command("work day {name}", input: lines)
+  expect result.exit_code == 0 and result.stderr == ""
+  result.stdout
+}
+
+// Starts a collector's process, which stays on duty.
+fn on_duty(name: Str) -> HostProcess {
+  process = start_command("work day {name}")
+  expect becomes_true(1s, () => process.stdout() != "")
+  process
+}
+
+// A collector's row of the record: served, own, for others, nobody home and unserved.
+fn credit(name: Str) -> Text {
+  record = run_command("record day").stdout
+  row = record.lines().first_where(line => line.starts_with(name)) else panic("{name} has a row")
+  row.words().list()[1..].join(" ")
+}
+
+test "a collector reports each lane, and a new process carries on" with scenarios {
+  with_day(() => {
+    expect work("asha", "begin\ndone\nbegin\n") == """
+      Next: First (10 households, 10 kg), 0 m away. 4 lanes left, cart 0/100 kg.
+      Serving: First (10 households, 10 kg). 4 lanes left, cart 0/100 kg.
+      Next: Second (10 households, 10 kg), 60 m away. 3 lanes left, cart 10/100 kg.
+      Serving: Second (10 households, 10 kg). 3 lanes left, cart 10/100 kg.
+
+      """
+
+    expect work("asha", "done 7\r\ncart 55\n Empty\nquit\nbegin") == """
+      Serving: Second (10 households, 10 kg). 3 lanes left, cart 10/100 kg.
+      Next: Third (10 households, 10 kg), 60 m away. 2 lanes left, cart 20/100 kg.
+      Next: Third (10 households, 10 kg), 60 m away. 2 lanes left, cart 55/100 kg.
+      Next: Third (10 households, 10 kg), 60 m away. 2 lanes left, cart 0/100 kg.
+
+      """
+
+    expect credit("asha") == "17 17 0 3 20"
+  })
+}
+
+test "a line that's refused changes nothing" with scenarios {
+  with_day(() => {
+    _ = work("asha", "begin\n")
+    saved = read_file("day/routes/asha.json")
+    line = each("begin", "done 11", "done -1", "done 1 2", "cart 101", "cart", "dance")
+    expect work("asha", line).lines()[1].starts_with("No: ")
+    expect read_file("day/routes/asha.json") == saved
+  })
+}
+
+test "a collector has one process at a time, until it ends in any way" with scenarios {
+  with_day(() => {
+    first = on_duty("asha")
+    expect run_command("work day asha") == CommandResult {
+      exit_code: 1,
+      stderr: "rounds: \"asha\" is already on duty in another process\n",
+    }
+
+    first.signal(:kill)
+    _ = first.wait_for_exit(1s)
+    expect work("asha", "").starts_with("Next: First")
+    expect run_command("work day dev")
+      == CommandResult { exit_code: 1, stderr: "rounds: \"dev\" isn't in the day's crew\n" }
+  })
+}
+
+test "whatever fails, a finished lane is credited once" with scenarios {
+  with_day(() => {
+    _ = work("asha", "begin\n")
+    check_all_or_nothing("work day asha", input: "done\n", reads: ["record day"])
   })
 }
