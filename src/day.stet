@@ -9,7 +9,7 @@ import file_trees
 import io
 import json { Json }
 import system
-import ./route { Route }
+import ./route { Route, Situation }
 
 data Settings { opened: Moment, crew: List<Text> }
 
@@ -55,15 +55,21 @@ pub fn Day.load_all(self) -> Map<Text, Route> {
 
 pub fn Day.now(self) -> Moment { Clock.now() }
 
-// Every change to a route goes through here. It fails with `busy` if another process has the route
-// locked for all of `wait`. Nobody holds two routes' locks, so there can be no deadlock.
+// Another process held a route's lock for the whole wait. Nothing was changed.
+pub data StillLocked {}
+
+// Every change to a route goes through here. Nobody holds two routes' locks, so there can be no
+// deadlock.
 pub fn Day.change<E>(
   self,
   name: Str,
   wait: Duration,
-  change: fn(edit Route) fails E | io.Error | error.Error,
+  change: fn(edit Route) fails E | StillLocked | io.Error | error.Error,
 ) -> Route {
-  _lock = io.lock("{@folder}/locks/{name}.route", wait)
+  _lock = io.lock("{@folder}/locks/{name}.route", wait) catch io.Error { reason: :busy, .. } {
+    fail StillLocked {}
+  }
+
   was = @load(name)
   var changed = copy was
   change(edit changed)
@@ -93,4 +99,24 @@ pub fn Day.report_for_duty(self, name: Str) -> Duty {
   // about to read and show has to outlast a power cut.
   io.sync("{@folder}/routes")
   Duty { file }
+}
+
+fn Day.is_on_duty(self, name: Str) -> Bool {
+  file = io.open("{@folder}/locks/{name}.duty")
+  match Disk.is_locked(file.handle, 0, 1) {
+    :locked => true
+    :unlocked => false
+    :failed(reason) => fail file.error(reason)
+  }
+}
+
+// The time, and who is on duty among those with work left on this route.
+pub fn Day.situation(self, current: Route) -> Situation {
+  var on_duty = Set<Text>()
+  for stretch in current.stretches {
+    name = stretch.worker.collector.name
+    if stretch.has_work() and @is_on_duty(name) { _ = on_duty.add(name) }
+  }
+
+  Situation { now: @now(), on_duty }
 }

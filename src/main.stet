@@ -1,4 +1,5 @@
 import cli
+import error
 import io
 import system
 import ./day
@@ -26,10 +27,18 @@ fn open_day(folder: Path, plan_folder: Path) {
   )
 }
 
+fn go_on_duty(take today: day.Day, name: Str) {
+  var mine = shift.start(today, name)
+  session.run(edit mine)
+  if mine.has_met_unreadable_route {
+    fail error.other("a route couldn't be read during the shift")
+  }
+}
+
 fn run(command: Command) {
   match command {
     :open(folder, plan_folder) => open_day(folder.path(), plan_folder.path())
-    :work(folder, name) => session.run(shift.start(day.open(folder.path()), name))
+    :work(folder, name) => go_on_duty(day.open(folder.path()), name)
     :record(folder) => io.write_stdout(record.credits(day.open(folder.path()).load_all()))
   }
 }

@@ -152,3 +152,70 @@ test "whatever fails, a finished lane is credited once" with scenarios {
     check_all_or_nothing("work day asha", input: "done\n", reads: ["record day"])
   })
 }
+
+test "one who finishes takes the far half, and is credited for it" with scenarios {
+  with_day(() => {
+    _ = on_duty("asha")
+    expect work("bala", "begin\ndone\nbegin\n") == """
+      Next: Market (5 households, 30 kg), 0 m away. 1 lane left, cart 0/100 kg.
+      Serving: Market (5 households, 30 kg). 1 lane left, cart 0/100 kg.
+      Took 2 lanes, Third to Fourth, from asha.
+      Next: Third (10 households, 10 kg), 0 m away. 2 lanes left, cart 30/100 kg.
+      Serving: Third (10 households, 10 kg). 2 lanes left, cart 30/100 kg.
+
+      """
+
+    expect work("bala", "done 9\n").starts_with("Serving: Third")
+    expect credit("bala") == "14 5 9 1 10"
+    expect credit("asha") == "0 0 0 0 20"
+  })
+}
+
+test "a helper with a full cart is told to empty it" with scenarios {
+  with_day(() => {
+    _ = on_duty("asha")
+    expect work("bala", "begin\ncart 65\ndone\n").ends_with("""
+      Nothing worth taking fits your cart. Empty it, and there's a stretch to take.
+      No lanes left, cart 95/100 kg.
+
+      """)
+    expect work("bala", "empty\n").contains("Took 2 lanes")
+  })
+}
+
+test "a killed owner is covered for, but keeps the lane that they began" with scenarios {
+  with_day(() => {
+    _ = on_duty("bala")
+    asha = on_duty("asha")
+    asha.type_text("begin\n")
+    expect becomes_true(1s, () => asha.stdout().contains("Serving"))
+    asha.signal(:kill)
+    _ = asha.wait_for_exit(1s)
+
+    expect work("chhaya", "").starts_with("Took 3 lanes, Second to Fourth, from asha.")
+    expect work("asha", "done\n").contains("Took 3 lanes, Second to Fourth, from chhaya.")
+    expect credit("asha") == "10 10 0 0 30"
+  })
+}
+
+test "of two absent owners, the nearer is helped first" with scenarios {
+  with_day(() => {
+    expect work("chhaya", "").starts_with("Took 1 lane, Market, from bala.")
+  })
+}
+
+test "a damaged route doesn't stop work on the others" with scenarios {
+  with_day(() => {
+    write_file("day/routes/chhaya.json", "")
+    result = run_command("work day bala", input: "begin\ndone\n")
+    expect result.exit_code == 1 and result.stdout.contains("Took 4 lanes")
+    expect result.stderr.contains("passing over a route")
+  })
+}
+
+test "whatever fails, a split happens whole or not at all" with scenarios {
+  with_day(() => {
+    _ = work("bala", "begin\n")  // This leaves one stretch to take, so there's one right outcome.
+    check_all_or_nothing("work day chhaya", reads: ["record day"])
+  })
+}

@@ -25,7 +25,17 @@ fn parse(line: [u8]) -> Request? {
 
 fn say(line: Str) { io.write_stdout("{line}\n") }
 
-fn guide(mine: Shift) { say(wording.position(mine.route, mine.stretch())) }
+// Says what to do next. A search happens only here, just after the collector has been heard from,
+// so that no stretch goes to someone who has walked away from their terminal.
+fn guide(edit mine: Shift) {
+  mine.refresh()
+  if not mine.stretch().has_work() {
+    outcome = mine.look_for_stretch()
+    say(wording.search(outcome, mine.route, mine.stretch()))
+  }
+
+  say(wording.position(mine.route, mine.stretch()))
+}
 
 // Returns false if the collector is leaving.
 fn answer(edit mine: Shift, line: [u8]) -> Bool {
@@ -36,12 +46,12 @@ fn answer(edit mine: Shift, line: [u8]) -> Bool {
     none => say("No: {usage}.")
   }
 
-  guide(mine)
+  guide(edit mine)
   true
 }
 
-pub fn run(take mine: Shift) {
-  guide(mine)
+pub fn run(edit mine: Shift) {
+  guide(edit mine)
   var input = io.stdin()
   while input.read_line() is some(line) and answer(edit mine, line) {}
 }

@@ -1,8 +1,11 @@
 // What one collector's process does to the day's files.
 import error
-import ./day { Day, Duty }
-import ./route { Route, Stretch }
+import ./day { Day, Duty, StillLocked }
+import ./route { Offer, Route, Stretch, Worker }
 import ./ward { Households, Kilograms }
+
+// A lock is held for one save. A helper who has waited this long tries the next route.
+const patience = 2s
 
 // A collector on duty. Their present stretch is number `index` of the route of `route_name`.
 pub type Shift {
@@ -12,6 +15,7 @@ pub type Shift {
   route_name: Text,
   index: Size,
   pub readonly route: Route,  // As last read. A helper may have moved the boundary since.
+  pub readonly has_met_unreadable_route: Bool = false,
 }
 
 pub type Report = begin | done(Households?) | cart(Kilograms)
@@ -21,7 +25,20 @@ pub fn start(take today: Day, name: Str) -> Shift {
   duty = today.report_for_duty(name)
   own = today.load(name)
   check_holder(own, 0, name)
-  Shift { day: today, name, _duty: duty, route_name: name, index: 0, route: own }
+  var mine = Shift { day: today, name, _duty: duty, route_name: name, index: 0, route: own }
+  if not mine.stretch().has_work() { mine.find_latest_stretch() }
+  mine
+}
+
+// Only the holder of a collector's duty lock gives them a stretch, so none appears during this.
+fn Shift.find_latest_stretch(edit self) {
+  for route_name, loaded in @day.load_all() {
+    for index, stretch in loaded.stretches {
+      if stretch.worker.collector.name == @name and stretch.worker.turn > @stretch().worker.turn {
+        (@route_name, @index, @route) = (route_name, index, loaded)
+      }
+    }
+  }
 }
 
 // Stretches are never removed or renumbered, so this fails only if someone has replaced the file.
@@ -43,4 +60,67 @@ pub fn Shift.report(edit self, report: Report) {
       :cart(load) => locked.set_load(@index, load)
     }
   })
+}
+
+pub fn Shift.refresh(edit self) {
+  loaded = @day.load(@route_name)
+  check_holder(loaded, @index, @name)
+  @route = loaded
+}
+
+pub type Search =
+  | taken
+  | needs_room  // There would be a stretch to take if the cart were empty.
+  | locked_out  // There may be one, but its route stayed locked.
+  | unreadable  // There may be one in a route that couldn't be read.
+  | nothing
+
+// Looks through the routes without locking them, and then settles with the most promising owner.
+pub fn Shift.look_for_stretch(edit self) -> Search {
+  // A stretch never grows, so one that's finished in an old copy of the route is still finished.
+  require not @stretch().has_work()
+
+  helper = @stretch().worker
+  var offers = List<(Text, Offer)>(), outcome = Search.nothing
+  for name in @day.crew() {
+    loaded = @day.load(name) catch e {
+      Log.line("rounds: passing over a route: {e}")
+      @has_met_unreadable_route = true
+      if outcome is :nothing { outcome = :unreadable }
+      continue
+    }
+
+    situation = @day.situation(loaded)
+    if loaded.best_offer(helper, situation) is some(offer) {
+      offers.push((name, offer))
+    } else if loaded.best_offer(Worker { ..helper, load: 0 }, situation) is not none {
+      outcome = :needs_room
+    }
+  }
+
+  offers.sort_by(((_, offer)) => offer.rank())
+  for (name, _) in offers {
+    is_taken = @settle(name, helper) catch StillLocked(_) {
+      outcome = :locked_out
+      continue
+    }
+
+    if is_taken { return :taken }
+  }
+
+  outcome
+}
+
+// The owner or another helper may have got to the lock first, so the boundary is worked out afresh.
+fn Shift.settle(edit self, route_name: Str, helper: Worker) -> Bool {
+  var is_taken = false
+  settled = @day.change(route_name, patience, (edit locked) => {
+    is_taken = locked.split(helper, @day.situation(locked)) is not none
+  })
+
+  if is_taken {
+    (@route_name, @index, @route) = (route_name, settled.stretches.size - 1, settled)
+  }
+
+  is_taken
 }
