@@ -5,6 +5,7 @@ import system
 import ./day
 import ./plan
 import ./record
+import ./route
 import ./session
 import ./shift
 
@@ -16,12 +17,25 @@ type Command =
 
 Command is cli.Cli
 
+// Whatever is saved keeps every lane, begun lane and credit of the route that was just read.
+claim before day.Day.save(_, name, now) {
+  last day.Day.load(_, name) returned was and route.keeps_work(was, now)
+}
+
+claim never uses files except [
+  files.read,
+  day.create,
+  day.Day.save,
+  day.Day.report_for_duty,
+  io.lock,
+]
+
 fn open_day(folder: Path, plan_folder: Path) {
   now = Clock.now()
   routes = plan.read(plan_folder, now)
   day.create(folder, now, routes)
 
-  households = routes.values().sum(route => route.lanes.sum(lane => lane.households))
+  households = routes.values().sum(planned => planned.lanes.sum(lane => lane.households))
   Console.print(
     "Opened a day of {households.with_noun("household", "households")} for a crew of {routes.size}."
   )

@@ -1,4 +1,6 @@
 // These tests run the real main on a simulated machine.
+import sim
+import tasks
 import server/scenarios {
   CommandResult, HostProcess, becomes_true, check_all_or_nothing, read_file, run_command,
   start_command, write_file,
@@ -217,5 +219,53 @@ test "whatever fails, a split happens whole or not at all" with scenarios {
   with_day(() => {
     _ = work("bala", "begin\n")  // This leaves one stretch to take, so there's one right outcome.
     check_all_or_nothing("work day chhaya", reads: ["record day"])
+  })
+}
+
+const two_lanes = "begin\ndone\nbegin\ndone\n"
+
+// Checks the record against what each collector was told: no lane was given to two of them, and
+// each is credited with just the lanes that they were told to serve.
+fn check_credits(transcripts: [(Str, Text)]) {
+  var served_lanes = Set<Text>(), total = 0
+  for (name, transcript) in transcripts {
+    var households = 0
+    for line in transcript.lines() {
+      lane = (line.strip_prefix("Serving: ") else continue).cut(' ').0
+      expect served_lanes.add(lane)
+      households += if lane == "Market" { 5 } else { 10 }
+    }
+
+    expect credit(name).starts_with("{households} ")
+    total += households
+  }
+
+  expect credit("(all)").ends_with(" 0 {45 - total}")
+}
+
+test "an owner and a helper agree, wherever one of them is paused" with scenarios {
+  set_time_limit(120s)
+  with_day(() => {
+    _ = work("bala", "begin\n")
+    (paused, other) = each(("asha", "chhaya"), ("chhaya", "asha"))
+    operation = each(1..=120)
+    (first, second) = sim.pause_at_file_operation(
+      operation,
+      5s,  // Past a helper's patience, but before an owner logs that it's waiting.
+      () => work(paused, two_lanes),
+      _ => work(other, two_lanes),
+    )
+
+    if operation == 120 { expect second is none }  // So no operation was left out.
+    check_credits([(paused, first), (other, second else "")])
+  })
+}
+
+test "three collectors at once share the lanes out" with scenarios {
+  set_time_limit(120s)
+  with_day(() => {
+    names: [Str] = ["asha", "bala", "chhaya"]
+    transcripts = simulate(only: [:slow], () => tasks.map(names, name => work(name, two_lanes)))
+    check_credits([("asha", transcripts[0]), ("bala", transcripts[1]), ("chhaya", transcripts[2])])
   })
 }
