@@ -6,9 +6,11 @@
 //   locks/NAME.duty    locked by NAME's process for as long as it runs
 import error
 import file_trees
+import file_watch { TreeWatch }
 import io
 import json { Json }
 import system
+import unix
 import ./route { Route, Situation }
 
 data Settings { opened: Moment, crew: List<Text> }
@@ -79,6 +81,13 @@ pub fn Day.change<E>(
 
 fn Day.save(self, name: Str, changed: Route) {
   io.save("{@folder}/routes/{name}.json", json.encode(changed))
+}
+
+pub fn Day.watch_routes(self) -> TreeWatch { file_watch.watch_tree("{@folder}/routes", []) }
+
+// Whether something that `watch_routes` reported may have changed this route.
+pub fn touches(change: unix.Change, name: Str) -> Bool {
+  change.kind is :events_lost or change.name == "{name}.json".bytes
 }
 
 // The kernel releases this lock however the process ends, so it's never stale. It's a range lock

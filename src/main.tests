@@ -173,6 +173,25 @@ test "one who finishes takes the far half, and is credited for it" with scenario
   })
 }
 
+test "an owner hears of a split at once, and can't begin a lane that's gone" with scenarios {
+  with_day(() => {
+    _ = on_duty("bala")
+    asha = on_duty("asha")
+    _ = work("chhaya", "")
+    expect becomes_true(1s, () => asha.stdout().ends_with("""
+      chhaya took 2 lanes, Third to Fourth, from you.
+      Next: First (10 households, 10 kg), 0 m away. 2 lanes left, cart 0/100 kg.
+
+      """))
+
+    _ = work("chhaya", "begin\ndone\nbegin\n")
+    asha.type_text("begin\ndone\nbegin\ndone\nbe")
+    asha.type_text("gin\n")
+    expect becomes_true(5s, () => asha.stdout().contains("No: you have no lane left to begin."))
+    expect credit("asha") == "20 20 0 0 0"
+  })
+}
+
 test "a helper with a full cart is told to empty it" with scenarios {
   with_day(() => {
     _ = on_duty("asha")

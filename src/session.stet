@@ -1,5 +1,11 @@
 // The conversation with a collector, who reports on standard input, a line at a time.
+import error
+import file_watch { TreeWatch }
 import io
+import streams
+import system
+import tasks
+import ./day
 import ./route { Refusal }
 import ./shift { Report, Shift }
 import ./ward { Households, Kilograms }
@@ -25,10 +31,18 @@ fn parse(line: [u8]) -> Request? {
 
 fn say(line: Str) { io.write_stdout("{line}\n") }
 
+// Returns true if there was anything to tell.
+fn tell_losses(edit mine: Shift) -> Bool {
+  mine.refresh()
+  losses = mine.take_losses()
+  for taken in losses { say(wording.loss(mine.route, taken)) }
+  not losses.is_empty()
+}
+
 // Says what to do next. A search happens only here, just after the collector has been heard from,
 // so that no stretch goes to someone who has walked away from their terminal.
 fn guide(edit mine: Shift) {
-  mine.refresh()
+  _ = tell_losses(edit mine)
   if not mine.stretch().has_work() {
     outcome = mine.look_for_stretch()
     say(wording.search(outcome, mine.route, mine.stretch()))
@@ -50,8 +64,51 @@ fn answer(edit mine: Shift, line: [u8]) -> Bool {
   true
 }
 
+// The work doesn't depend on the watch, and a large crew can use up the kernel's supply of them.
+fn warn_unwatched(cause: io.Error) {
+  Log.line("rounds: you'll hear of a split only when you next type: {cause}")
+}
+
+// Waits until this route's file has changed, and returns false if the wait ends before that.
+fn wait_for_change(edit watch: TreeWatch?, route_name: Str) -> Bool {
+  while edit watch is some(open) {
+    changes = open.next() catch e {
+      warn_unwatched(e)
+      break
+    }
+
+    if (changes else return false).any(change => day.touches(change, route_name)) { return true }
+  }
+
+  watch = none
+  _ = tasks.sleep(forever)
+  false
+}
+
 pub fn run(edit mine: Shift) {
+  var watch: TreeWatch? = mine.day.watch_routes() catch e {
+    warn_unwatched(e)
+    none
+  }
+
   guide(edit mine)
-  var input = io.stdin()
-  while input.read_line() is some(line) and answer(edit mine, line) {}
+  var lines = streams.LineReader.new(system.no_limit), has_ended = false
+  while not has_ended {
+    (has_changed, input) =
+      tasks.race(() => wait_for_change(edit watch, mine.route_name), () => Stdin.read(4096))
+    if has_changed and tell_losses(edit mine) { say(wording.position(mine.route, mine.stretch())) }
+
+    var typed = List<u8>()
+    match take input {
+      :ok(bytes) => typed = bytes
+      :closed => has_ended = true
+      :timed_out | :canceled => continue
+      :failed(reason) => fail error.other("can't read standard input: {reason}")
+      :malformed => fail error.other("can't read standard input")
+    }
+
+    while lines.next_from_buffer(edit typed, has_ended) {
+      if not answer(edit mine, lines.line()) { return }
+    }
+  }
 }

@@ -12,9 +12,10 @@ pub type Shift {
   pub readonly day: Day,
   name: Text,
   _duty: Duty,
-  route_name: Text,
+  pub readonly route_name: Text,
   index: Size,
   pub readonly route: Route,  // As last read. A helper may have moved the boundary since.
+  stretches_seen: Size = 0,   // How many of its stretches `take_losses` has been through.
   pub readonly has_met_unreadable_route: Bool = false,
 }
 
@@ -27,6 +28,7 @@ pub fn start(take today: Day, name: Str) -> Shift {
   check_holder(own, 0, name)
   var mine = Shift { day: today, name, _duty: duty, route_name: name, index: 0, route: own }
   if not mine.stretch().has_work() { mine.find_latest_stretch() }
+  mine.stretches_seen = mine.route.stretches.size
   mine
 }
 
@@ -66,6 +68,17 @@ pub fn Shift.refresh(edit self) {
   loaded = @day.load(@route_name)
   check_holder(loaded, @index, @name)
   @route = loaded
+}
+
+// The stretches that helpers have taken from this collector since the last call.
+pub fn Shift.take_losses(edit self) -> List<Stretch> {
+  var losses = List<Stretch>()
+  for index in @stretches_seen..@route.stretches.size {
+    if @route.stretches[index].handover?.from == @name { losses.push(@route.stretches[index]) }
+  }
+
+  @stretches_seen = @route.stretches.size
+  losses
 }
 
 pub type Search =
@@ -118,9 +131,9 @@ fn Shift.settle(edit self, route_name: Str, helper: Worker) -> Bool {
     is_taken = locked.split(helper, @day.situation(locked)) is not none
   })
 
-  if is_taken {
-    (@route_name, @index, @route) = (route_name, settled.stretches.size - 1, settled)
-  }
+  if not is_taken { return false }
 
-  is_taken
+  (@route_name, @index, @route) = (route_name, settled.stretches.size - 1, settled)
+  @stretches_seen = @route.stretches.size
+  true
 }

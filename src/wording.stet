@@ -1,5 +1,5 @@
 // What a collector is told.
-import ./route { Route, Stretch }
+import ./route { Handover, Route, Stretch }
 import ./shift { Search }
 import ./ward
 
@@ -17,10 +17,7 @@ pub fn position(current: Route, stretch: Stretch) -> Text {
 // `current` and `stretch` are the collector's, after the search.
 pub fn search(outcome: Search, current: Route, stretch: Stretch) -> Text {
   match outcome {
-    :taken => {
-      handover = stretch.handover else panic("a stretch that was taken says from whom")
-      "Took {lanes(current, stretch.first, stretch.end)} from {handover.from}."
-    }
+    :taken => "Took {taken_lanes(current, stretch)}, from {handover_of(stretch).from}."
     :needs_room => "Nothing worth taking fits your cart. Empty it, and there's a stretch to take."
     :locked_out => "A route with a stretch to take is locked. Look again in a moment."
     :unreadable => "Nothing is worth taking in the routes that could be read."
@@ -28,10 +25,20 @@ pub fn search(outcome: Search, current: Route, stretch: Stretch) -> Text {
   }
 }
 
-// Names the lanes `first..end`, of which there's at least one.
-fn lanes(current: Route, first: Int, end: Int) -> Text {
-  if end - first == 1 { return "1 lane, {current.lanes[first].name}," }
-  "{end - first} lanes, {current.lanes[first].name} to {current.lanes[end - 1].name},"
+pub fn loss(current: Route, taken: Stretch) -> Text {
+  "{taken.worker.collector.name} took {taken_lanes(current, taken)}, from you."
+}
+
+fn handover_of(taken: Stretch) -> read Handover {
+  taken.handover else panic("a stretch that was taken says from whom")
+}
+
+// The lanes that were handed over, even if some have been taken again since.
+fn taken_lanes(current: Route, taken: Stretch) -> Text {
+  count = handover_of(taken).lane_count
+  first = current.lanes[taken.first].name
+  if count == 1 { return "1 lane, {first}" }
+  "{count} lanes, {first} to {current.lanes[taken.first + count - 1].name}"
 }
 
 fn lane_count(count: Int) -> Text { count.with_noun("lane", "lanes") }
