@@ -2,18 +2,22 @@ import cli
 import error
 import io
 import system
+import zone
 import ./day
 import ./plan
 import ./record
 import ./route
 import ./session
 import ./shift
+import ./status
 
 // Lets waste collectors who finish early take a stretch of a neighbor's round.
 type Command =
   | open(day: cli.File, plan: cli.File)  // make the folder DAY from the crew and routes in PLAN
   | work(day: cli.File, name: Text)      // go on duty, and report each lane on standard input
-  | record(day: cli.File)                // print the households credited to each collector
+  | status(day: cli.File)                // print who holds which lanes, and the time that they need
+  | record(day: cli.File)                // print each collector's credit, and the splits
+  | lanes(day: cli.File)                 // print the record of every lane, as CSV
 
 Command is cli.Cli
 
@@ -49,11 +53,21 @@ fn go_on_duty(take today: day.Day, name: Str) {
   }
 }
 
+fn local_zone() -> zone.Zone { zone.local(system.time_zone()) }
+
+fn print_record(routes: Map<Text, route.Route>) {
+  splits = record.splits(routes, local_zone())
+  io.write_stdout(record.credits(routes) + if splits.is_empty() { "" } else { "\n{splits}" })
+}
+
 fn run(command: Command) {
   match command {
     :open(folder, plan_folder) => open_day(folder.path(), plan_folder.path())
     :work(folder, name) => go_on_duty(day.open(folder.path()), name)
-    :record(folder) => io.write_stdout(record.credits(day.open(folder.path()).load_all()))
+    :status(folder) => io.write_stdout(status.table_of(day.open(folder.path())))
+    :record(folder) => print_record(day.open(folder.path()).load_all())
+    :lanes(folder) =>
+      io.write_stdout(record.lanes(day.open(folder.path()).load_all(), local_zone()))
   }
 }
 

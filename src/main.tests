@@ -237,7 +237,7 @@ test "a damaged route doesn't stop work on the others" with scenarios {
 test "whatever fails, a split happens whole or not at all" with scenarios {
   with_day(() => {
     _ = work("bala", "begin\n")  // This leaves one stretch to take, so there's one right outcome.
-    check_all_or_nothing("work day chhaya", reads: ["record day"])
+    check_all_or_nothing("work day chhaya", reads: ["lanes day"])
   })
 }
 
@@ -286,5 +286,42 @@ test "three collectors at once share the lanes out" with scenarios {
     names: [Str] = ["asha", "bala", "chhaya"]
     transcripts = simulate(only: [:slow], () => tasks.map(names, name => work(name, two_lanes)))
     check_credits([("asha", transcripts[0]), ("bala", transcripts[1]), ("chhaya", transcripts[2])])
+  })
+}
+
+test "the status and the record show a split" with scenarios {
+  with_day(() => {
+    asha = on_duty("asha")
+    asha.type_text("begin\n")
+    expect becomes_true(1s, () => asha.stdout().contains("Serving"))
+    _ = work("bala", "begin\ndone 4\n")
+
+    expect run_command("status day").stdout == """
+      route  collector  state     at lane  lanes left       cart  time left
+      asha   asha       serving   First             2   0/100 kg     21 min
+      asha   bala       off duty  Third             2  30/100 kg          -
+
+      """
+
+    expect run_command("TZ=IST-5:30 record day").stdout == """
+      collector  served  own  for others  nobody home  unserved
+      asha            0    0           0            0        20
+      bala            4    4           0            1        20
+      chhaya          0    0           0            0         0
+      (all)           4    4           0            1        40
+
+      14:30  bala took 2 lanes, Third to Fourth, from asha, to finish 22 min earlier.
+
+      """
+
+    expect run_command("lanes day").stdout == """
+      route,lane,households,collector,state,served,finished
+      asha,First,10,asha,begun,0,
+      asha,Second,10,asha,waiting,0,
+      asha,Third,10,bala,waiting,0,
+      asha,Fourth,10,bala,waiting,0,
+      bala,Market,5,bala,done,4,2027-03-01 09:00:00
+
+      """
   })
 }

@@ -30,7 +30,13 @@ pub data Stretch {
 }
 
 // How a stretch came to its collector. The size is what was taken, before any later split.
-pub data Handover { from: Text, at: Moment, lane_count: Size, seconds_saved: Int }
+pub data Handover {
+  from: Text,
+  at: Moment,
+  lane_count: Size,
+  seconds_saved: Int,
+  was_owner_absent: Bool,
+}
 
 pub fn Stretch.first_unfinished(self) -> Int { @first + @visits.size }
 

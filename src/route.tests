@@ -65,8 +65,13 @@ test "a helper who's close by takes half" {
   expect route.split(helper_at(120), everyone())?.seconds_saved == 22 * 60
   expect route.bounds() == [(0, 2), (2, 4)]
   expect route.stretches[1].worker.turn == 1
-  expect route.stretches[1].handover
-    == Handover { from: "asha", at: dawn, lane_count: 2, seconds_saved: 22 * 60 }
+  expect route.stretches[1].handover == Handover {
+    from: "asha",
+    at: dawn,
+    lane_count: 2,
+    seconds_saved: 22 * 60,
+    was_owner_absent: false,
+  }
 }
 
 test "a longer walk means a shorter stretch, and then none" {

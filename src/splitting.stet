@@ -191,6 +191,7 @@ pub fn Route.split(edit self, helper: Worker, situation: Situation) -> Offer? {
       at: situation.now,
       lane_count: owned.end - offer.cut,
       seconds_saved: offer.seconds_saved,
+      was_owner_absent: offer.is_owner_absent,
     },
   }
 

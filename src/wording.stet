@@ -1,4 +1,4 @@
-// What a collector is told.
+// The sentences that collectors and supervisors read.
 import ./route { Handover, Route, Stretch }
 import ./shift { Search }
 import ./ward
@@ -28,6 +28,19 @@ pub fn search(outcome: Search, current: Route, stretch: Stretch) -> Text {
 pub fn loss(current: Route, taken: Stretch) -> Text {
   "{taken.worker.collector.name} took {taken_lanes(current, taken)}, from you."
 }
+
+pub fn split(current: Route, taken: Stretch) -> Text {
+  handover = handover_of(taken)
+  gain = if handover.was_owner_absent {
+    "who was off duty"
+  } else {
+    "to finish {minutes(handover.seconds_saved)} earlier"
+  }
+
+  "{taken.worker.collector.name} took {taken_lanes(current, taken)}, from {handover.from}, {gain}."
+}
+
+pub fn minutes(seconds: Int) -> Text { "{seconds.ceil_div(60)} min" }
 
 fn handover_of(taken: Stretch) -> read Handover {
   taken.handover else panic("a stretch that was taken says from whom")
