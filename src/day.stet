@@ -13,15 +13,18 @@ import system
 import unix
 import ./route { Route, Situation }
 
-data Settings { opened: Moment, crew: List<Text> }
+// How many times faster than life a rehearsal's clock runs.
+pub type Speed = Int where it >= 1
+
+data Settings { opened: Moment, crew: List<Text>, rehearsal: Speed? = none }
 
 Settings is Json { is_saved = true }
 
 pub type Day { folder: Path, settings: Settings }
 
 // The folder appears whole or not at all, and never in place of one that exists.
-pub fn create(folder: Path, opened: Moment, routes: Map<Text, Route>) {
-  settings = Settings { opened, crew: routes.keys() }
+pub fn create(folder: Path, opened: Moment, routes: Map<Text, Route>, rehearsal: Speed?) {
+  settings = Settings { opened, crew: routes.keys(), rehearsal }
   options = system.TreeOptions { max_total_bytes: system.no_limit, mode: 0o666 }
   file_trees.save_tree_with(folder, options, (edit tree) => {
     tree.add_file("day.json", add => add(json.encode(settings)))
@@ -55,7 +58,16 @@ pub fn Day.load_all(self) -> Map<Text, Route> {
   routes
 }
 
-pub fn Day.now(self) -> Moment { Clock.now() }
+pub fn Day.is_rehearsal(self) -> Bool { @settings.rehearsal is not none }
+
+fn Day.speed(self) -> Speed { @settings.rehearsal else 1 }
+
+// The time by the day's own clock, which all its processes share.
+pub fn Day.now(self) -> Moment {
+  @settings.opened + (Clock.now() - @settings.opened) * @speed()
+}
+
+pub fn Day.real_time(self, on_the_day: Duration) -> Duration { on_the_day / @speed() }
 
 // Another process held a route's lock for the whole wait. Nothing was changed.
 pub data StillLocked {}

@@ -6,6 +6,7 @@ import zone
 import ./day
 import ./plan
 import ./record
+import ./rehearsal
 import ./route
 import ./session
 import ./shift
@@ -13,13 +14,19 @@ import ./status
 
 // Lets waste collectors who finish early take a stretch of a neighbor's round.
 type Command =
-  | open(day: cli.File, plan: cli.File)  // make the folder DAY from the crew and routes in PLAN
-  | work(day: cli.File, name: Text)      // go on duty, and report each lane on standard input
-  | status(day: cli.File)                // print who holds which lanes, and the time that they need
-  | record(day: cli.File)                // print each collector's credit, and the splits
-  | lanes(day: cli.File)                 // print the record of every lane, as CSV
+  // make the folder DAY from the crew and routes in PLAN
+  | open(day: cli.File, plan: cli.File, OpenOptions)
+  | work(day: cli.File, name: Text)  // go on duty, and report each lane on standard input
+  | status(day: cli.File)            // print who holds which lanes, and the time that they need
+  | record(day: cli.File)            // print each collector's credit, and the splits
+  | lanes(day: cli.File)             // print the record of every lane, as CSV
+
+data OpenOptions {
+  rehearse: day.Speed?,  // have each collector's process work by itself, N times faster than life
+}
 
 Command is cli.Cli
+OpenOptions is cli.Cli
 
 // Whatever is saved keeps every lane, begun lane and credit of the route that was just read.
 claim before day.Day.save(_, name, now) {
@@ -34,10 +41,10 @@ claim never uses files except [
   io.lock,
 ]
 
-fn open_day(folder: Path, plan_folder: Path) {
+fn open_day(folder: Path, plan_folder: Path, options: OpenOptions) {
   now = Clock.now()
   routes = plan.read(plan_folder, now)
-  day.create(folder, now, routes)
+  day.create(folder, now, routes, options.rehearse)
 
   households = routes.values().sum(planned => planned.lanes.sum(lane => lane.households))
   Console.print(
@@ -47,7 +54,7 @@ fn open_day(folder: Path, plan_folder: Path) {
 
 fn go_on_duty(take today: day.Day, name: Str) {
   var mine = shift.start(today, name)
-  session.run(edit mine)
+  if mine.day.is_rehearsal() { rehearsal.run(edit mine) } else { session.run(edit mine) }
   if mine.has_met_unreadable_route {
     fail error.other("a route couldn't be read during the shift")
   }
@@ -62,7 +69,7 @@ fn print_record(routes: Map<Text, route.Route>) {
 
 fn run(command: Command) {
   match command {
-    :open(folder, plan_folder) => open_day(folder.path(), plan_folder.path())
+    :open(folder, plan_folder, options) => open_day(folder.path(), plan_folder.path(), options)
     :work(folder, name) => go_on_duty(day.open(folder.path()), name)
     :status(folder) => io.write_stdout(status.table_of(day.open(folder.path())))
     :record(folder) => print_record(day.open(folder.path()).load_all())

@@ -325,3 +325,43 @@ test "the status and the record show a split" with scenarios {
       """
   })
 }
+
+fn rehearse(names: [Str]) -> List<CommandResult> {
+  tasks.map(names, name => run_command("work day {name}"))
+}
+
+test "a rehearsal covers an absent collector, a cartful at a time" with scenarios {
+  with_plan(() => {
+    write_file("plan/routes/asha.csv", long_route.replace(",10,10,", ",10,45,"))
+    expect run_command("open day plan --rehearse 600").exit_code == 0
+    expect rehearse(["bala"])[0].stdout == """
+      bala: Serving: Market (5 households, 30 kg). 1 lane left, cart 0/100 kg.
+      bala: Took 1 lane, Fourth, from asha.
+      bala: Serving: Fourth (10 households, 45 kg). 1 lane left, cart 30/100 kg.
+      bala: Nothing worth taking fits your cart. Empty it, and there's a stretch to take.
+      bala: Emptied the cart.
+      bala: Took 2 lanes, Second to Third, from asha.
+      bala: Serving: Second (10 households, 45 kg). 2 lanes left, cart 0/100 kg.
+      bala: Serving: Third (10 households, 45 kg). 1 lane left, cart 45/100 kg.
+      bala: Nothing worth taking fits your cart. Empty it, and there's a stretch to take.
+      bala: Emptied the cart.
+      bala: Took 1 lane, First, from asha.
+      bala: Serving: First (10 households, 45 kg). 1 lane left, cart 0/100 kg.
+      bala: Nothing is worth taking now.
+
+      """
+
+    expect credit("bala") == "45 5 40 0 0"
+    expect run_command("status day").stdout == "Every lane is done.\n"
+  })
+}
+
+test "whatever fails, a crew that starts again serves every household once" with scenarios {
+  set_time_limit(120s)
+  with_plan(() => {
+    expect run_command("open day plan --rehearse 600").exit_code == 0
+    simulate(() => { _ = rehearse(["asha", "bala", "chhaya"]) })
+    expect rehearse(["asha", "bala", "chhaya"]).all(result => result.exit_code == 0)
+    expect credit("(all)").starts_with("45 ") and credit("(all)").ends_with(" 0 0")
+  })
+}

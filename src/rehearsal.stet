@@ -1,0 +1,57 @@
+// Plays a collector who takes just as long as estimated, to show how a plan would go.
+import error
+import io
+import tasks
+import ./route { Refusal }
+import ./shift { Shift }
+import ./wording
+
+fn say(mine: Shift, line: Str) {
+  io.write_stdout("{mine.stretch().worker.collector.name}: {line}\n")
+}
+
+fn spend(mine: Shift, seconds: Int) {
+  if tasks.sleep(mine.day.real_time(Duration.from_seconds(seconds))) is not :woke {
+    fail error.other("the rehearsal was interrupted")
+  }
+}
+
+fn unload(edit mine: Shift) {
+  spend(mine, mine.stretch().worker.collector.unload_minutes * 60)
+  mine.report(:cart(0))
+  say(mine, "Emptied the cart.")
+}
+
+// Takes the next step in the collector's stretch, and returns false if none is left.
+fn advance(edit mine: Shift) -> Bool {
+  worker = copy mine.stretch().worker
+  lane = copy mine.route.next_lane(mine.stretch()) else return false
+  if mine.stretch().is_serving {
+    spend(mine, worker.collector.seconds_to_serve(lane))
+    mine.report(:done(none))
+  } else if worker.load > 0 and worker.load + lane.kg > worker.collector.cart_kg {
+    unload(edit mine)
+  } else {
+    spend(mine, worker.collector.seconds_to_walk(worker.place, lane.place))
+    mine.report(:begin) catch Refusal.nothing_left { return true }  // It was taken during the walk.
+    say(mine, wording.position(mine.route, mine.stretch()))
+  }
+
+  true
+}
+
+// Works until nothing is worth taking.
+pub fn run(edit mine: Shift) {
+  loop {
+    mine.refresh()
+    if advance(edit mine) { continue }
+
+    outcome = mine.look_for_stretch()
+    say(mine, wording.search(outcome, mine.route, mine.stretch()))
+    match outcome {
+      :taken | :locked_out => {}
+      :needs_room => unload(edit mine)
+      :nothing | :unreadable => return
+    }
+  }
+}
