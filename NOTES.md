@@ -18,3 +18,31 @@
 4. A split happens only if it brings the pair's estimated finish earlier.
 5. A split takes one connected stretch from the far end, and the owner keeps the rest.
 6. Every household served is credited once, to whoever served it, and the credit is never lost.
+
+## Other rules
+- A helper goes first to the nearest stretch of an absent owner, and otherwise to the one that
+  brings its pair's finish forward the most. Any gain counts, even a second.
+- The boundary goes where the pair would finish earliest. On a tie, the helper takes less.
+- A helper walks the stretch in the route's order, and others may take from it in turn.
+- A search happens only when a process starts or its collector types, so that nobody who has walked
+  away is given work.
+- Walks follow the x and y axes. Someone who's overdue is expected to end that walk or lane now.
+- A finished lane adds its whole expected load to the cart, up to full, even if the cart was emptied
+  partway or some were out. It stays there until `empty` or `cart`.
+- Households where nobody was home stay against the collector who called, uncredited, and aren't
+  offered again that day. `begin` and `done` can't be undone.
+- A line that's refused prints "No:" and the reason, changes nothing, and doesn't affect the exit
+  code. A failure to save ends the process with 1, and the next one shows whether it was saved.
+- A collector has one process at a time. It waits for its own route's lock for as long as it takes,
+  as when the holder is suspended. A helper waits 2 seconds, and then tries another route.
+- A search passes over a route that can't be read, warns, and exits with 1 at the end. The reports
+  fail instead, and so does starting a process once that collector's own lanes are finished.
+- A plan is refused if a collector or a lane's name appears twice (ignoring case), a collector has no
+  route file, or a route file has no collector. An absent collector stays in the plan.
+- A plan's numbers go up to 100,000 households or kg, 10,000 km, 10 km a minute, and a day for a
+  household or an unloading.
+- `open` never replaces a folder. A day is real or a rehearsal for good, and a rehearsal's clock runs
+  from `open`. A rehearsing process reads no input, and ends once nothing is worth taking.
+- Times are in the machine's zone, or the one in TZ.
+- Where the kernel has no inotify instance left, a process warns, and its collector hears of a
+  split when they next type.
