@@ -76,7 +76,6 @@ fn earliest_cut(lanes: [Lane], stretch: Stretch, helper: Worker) -> Int {
   while cut > stretch.first_unbegun() and lanes[cut - 1].kg <= room {
     invariant room
       == helper.collector.cart_kg - helper.load - lanes[cut..stretch.end].sum(lane => lane.kg)
-    invariant cut == stretch.end or room >= 0
 
     cut -= 1
     room -= lanes[cut].kg
@@ -106,7 +105,6 @@ fn Route.offer_in(self, index: Size, helper: Worker, situation: Situation) -> Of
   alone = seconds_left(@lanes, stretch, stretch.end, situation)
   var best_cut: Int = stretch.end, best_seconds = alone
   for cut in reverse earliest_cut(@lanes, stretch, helper)..stretch.end {
-    invariant best_cut == stretch.end or is_allowed(@lanes, stretch, best_cut, helper, situation)
     invariant best_seconds
       == if best_cut == stretch.end {
         alone

@@ -41,6 +41,7 @@ pub fn Collector.seconds_to_finish(self, start: Place, load: Kilograms, lanes: [
 
   var seconds = 0, here = start, kg: Int = load
   for done, lane in lanes {
+    // The three variables describe the collector just after the lanes that are done.
     invariant seconds == time_on_foot(self, start, lanes[..done])
     invariant here == last_place(start, lanes[..done])
     invariant kg == load + lanes[..done].sum(each_lane => each_lane.kg)
