@@ -1,6 +1,7 @@
 // These tests run the real main on a simulated machine.
 import sim
 import tasks
+import unix { Watch }
 import server/scenarios {
   CommandResult, HostProcess, becomes_true, check_all_or_nothing, read_file, run_command,
   start_command, write_file,
@@ -189,6 +190,18 @@ test "an owner hears of a split at once, and can't begin a lane that's gone" wit
     asha.type_text("gin\n")
     expect becomes_true(5s, () => asha.stdout().contains("No: you have no lane left to begin."))
     expect credit("asha") == "20 20 0 0 0"
+  })
+}
+
+test "an owner who can't watch the files hears of a split when they next type" with scenarios {
+  with_day(() => {
+    _ = on_duty("bala")
+    Watch.open.answer_next(:failed(:too_many))
+    asha = on_duty("asha")
+    expect asha.stderr().contains("only when you next type")
+    _ = work("chhaya", "")
+    asha.type_text("\n")
+    expect becomes_true(1s, () => asha.stdout().contains("chhaya took 2 lanes"))
   })
 }
 
