@@ -262,8 +262,16 @@ fn check_credits(transcripts: [(Str, Text)]) {
   var served_lanes = Set<Text>(), total = 0
   for (name, transcript) in transcripts {
     var households = 0
-    for line in transcript.lines() {
+    lines = transcript.lines()
+    for at, line in lines {
       lane = (line.strip_prefix("Serving: ") else continue).cut(' ').0
+
+      // News of a split is followed by a reminder of the lane that they're already in.
+      is_after_news = lines.get(at - 1)?.ends_with("from you.") == true
+      if is_after_news and lines[..at].any(earlier => earlier.starts_with("Serving: {lane} ")) {
+        continue
+      }
+
       expect served_lanes.add(lane)
       households += if lane == "Market" { 5 } else { 10 }
     }
