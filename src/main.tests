@@ -247,6 +247,19 @@ test "a damaged route doesn't stop work on the others" with scenarios {
   })
 }
 
+test "a route file whose handover names lanes that it lacks is refused" with scenarios {
+  with_day(() => {
+    _ = work("bala", "begin\ndone\n")
+    saved = read_file("day/routes/asha.json") else panic("the day is open")
+    write_file(
+      "day/routes/asha.json",
+      saved.replace(`"lane_count":4`, "\"lane_count\":{each(0, 5)}"),
+    )
+    result = run_command("record day")
+    expect result.exit_code == 1 and result.stderr.contains(`"day/routes/asha.json" is damaged`)
+  })
+}
+
 test "whatever fails, a split happens whole or not at all" with scenarios {
   with_day(() => {
     _ = work("bala", "begin\n")  // This leaves one stretch to take, so there's one right outcome.

@@ -63,6 +63,13 @@ pub type Route { pub readonly lanes: List<Lane>, pub readonly stretches: List<St
     }
   }
 
+  // A handover was of one or more of this route's lanes.
+  claim every stretch in @stretches {
+    if stretch.handover is some(handover) {
+      1 <= handover.lane_count <= @lanes.size - stretch.first
+    }
+  }
+
   claim every method { keeps_work(old self, self) }
 
 pub Route is Json { is_saved = true }
