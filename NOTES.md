@@ -10,6 +10,8 @@
 - **May a stretch come from the middle of a route?** No: it always runs to the far end of what the
   owner has left, so both keep a connected walk. So a last lane that fits nobody's cart keeps
   helpers from the lanes before it.
+- **May crew.csv carry other columns, such as a phone number?** No: the plan is refused, since any
+  of them could be a misspelt optional column, whose default would then go into every estimate.
 
 ## Rules that must always hold
 1. Every unserved household belongs to exactly one collector's route, at all times.
@@ -39,6 +41,8 @@
   fail instead, and so does starting a process once that collector's own lanes are finished.
 - A plan is refused if a collector or a lane's name appears twice (ignoring case), a collector has no
   route file, or a route file has no collector. An absent collector stays in the plan.
+- An optional column that's there needs a value in every row. A route's file may have other columns,
+  and either file may have empty ones with no heading. Those are passed over.
 - A plan's numbers go up to 100,000 households or kg, 10,000 km, 10 km a minute, and a day for a
   household or an unloading.
 - `open` never replaces a folder. A day is real or a rehearsal for good, and a rehearsal's clock runs

@@ -1,6 +1,7 @@
 // Reads the plan for a day: a folder with crew.csv, and routes/NAME.csv for each collector.
 import csv
 import error
+import format
 import io
 import system
 import unicode
@@ -32,6 +33,7 @@ data CrewRow {
   seconds_per_household: ServingTime = 60,
   metres_per_minute: WalkingSpeed = 50,
   unload_minutes: UnloadingTime = 15,
+  other_columns: format.Flat<Map<Text, Text>>,
 }
 
 data LaneRow { lane: LaneName, households: Households, kg: Kilograms, x: Coordinate, y: Coordinate }
@@ -51,11 +53,27 @@ fn read_rows<Row: csv.Csv + Owned>(path: Path) -> List<Row> {
   }
 }
 
+// Any other column may be a misspelling of an optional one, whose default would then be used. A
+// route's columns are all required, so a misspelling there is refused anyway.
+fn read_crew(path: Path) -> List<CrewRow> {
+  rows = read_rows<CrewRow>(path)
+  for row in rows {
+    column = row.other_columns.value.keys().first() else continue
+    known = csv.column_names<CrewRow>().join(", ")
+    fail error.other(
+      "{path.display()}: {system.unquoted_line("the column \"{column}\" isn't one of {known}")}"
+    )
+  }
+
+  rows
+}
+
 // Returns each collector's name and route, in the crew's order.
 pub fn read(folder: Path, now: Moment) -> Map<Text, Route> {
   var routes = Map<Text, Route>(), crew_keys = Set<Text>(), lane_owners = Map<Text, Text>()
-  for row in read_rows<CrewRow>("{folder}/crew.csv") {
-    CrewRow { name, cart_kg, x, y, seconds_per_household, metres_per_minute, unload_minutes } = row
+  for row in read_crew("{folder}/crew.csv") {
+    CrewRow { name, cart_kg, x, y, seconds_per_household, metres_per_minute, unload_minutes, .. } =
+      row
     if not crew_keys.add(unicode.name_key(name)) { fail error.other("{name} is in the crew twice") }
 
     var lanes = List<Lane>()

@@ -53,3 +53,42 @@ test "a bad number is reported with its file, line and column" {
   expect complaint_about("routes/asha.csv", "{lane_header}A,1,1,0,0\nB,1,-1,0,0\n")
     == `"plan/routes/asha.csv": kg: must be 0 to 100000, on line 3`
 }
+
+test "each optional column is used, wherever it stands" {
+  Fs.files["plan/crew.csv"] = copy """
+    unload_minutes, name,metres_per_minute,cart_kg,x,y,seconds_per_household
+    7,asha,35,100,0,0,80
+    0,बाळा,1,80,0,0,1
+    """.bytes
+  expect read("plan", Moment.epoch()).values()[0].stretches[0].worker.collector == Collector {
+    name: "asha",
+    cart_kg: 100,
+    seconds_per_household: 80,
+    metres_per_minute: 35,
+    unload_minutes: 7,
+  }
+}
+
+test "a misspelt optional column is refused" {
+  column = each("unload_minute", "Unload_Minutes", "meters_per_minute", "seconds per household", "")
+  expect complaint_about("crew.csv", "name,cart_kg,x,y,{column}\nasha,100,0,0,5\nबाळा,80,0,0,\n")
+    == "\"plan/crew.csv\": the column \"{column}\" isn't one of name, cart_kg, x, y, "
+      + "seconds_per_household, metres_per_minute, unload_minutes"
+}
+
+test "an optional column can't be given twice, or left blank for someone" {
+  (columns, cells) = each(("unload_minutes, unload_minutes", "5,6"), ("unload_minutes", ""))
+  crew = "name,cart_kg,x,y,{columns}\nasha,100,0,0,{cells}\nबाळा,80,0,0,{cells}\n"
+  expect complaint_about("crew.csv", crew).starts_with(`"plan/crew.csv": `)
+}
+
+test "what can't be a mistake is passed over" {
+  (file, text) = each(
+    ("crew.csv", "name,cart_kg,x,y,,\nasha,100,0,0,,\nबाळा,80,0,0,,\n"),
+    ("routes/asha.csv", "lane,households,kg,x,y,notes\nA,1,1,0,0,a dog\n"),
+    ("routes/README", ""),
+    ("routes/notes.txt", ""),
+    ("routes/.~lock.asha.csv", ""),
+  )
+  expect complaint_about(file, text) == "none"
+}
