@@ -80,6 +80,15 @@ test "a route file that leaves a lane to nobody is refused" with scenarios {
   })
 }
 
+test "a route file with more in a cart than it holds is refused" with scenarios {
+  with_day(() => {
+    saved = read_file("day/routes/asha.json") else panic("the day is open")
+    write_file("day/routes/asha.json", saved.replace(`"load":0`, `"load":101`))
+    result = run_command("record day")
+    expect result.exit_code == 1 and result.stderr.contains(`"day/routes/asha.json" is damaged`)
+  })
+}
+
 // Runs a collector's process on these lines, and returns what it printed.
 fn work(name: Str, lines: Str) -> Text {
   result = run_command("work day {name}", input: lines)

@@ -2,7 +2,7 @@
 //
 // A lane never leaves its route. Only the boundaries between stretches move, so that every change
 // is a change to one file, and needs one lock and one save.
-part splitting, split_rules
+part report_rules, splitting, split_rules
 
 import json { Json }
 import ./ward { Collector, Households, Kilograms, Lane, Place }
@@ -63,6 +63,9 @@ pub type Route { pub readonly lanes: List<Lane>, pub readonly stretches: List<St
     }
   }
 
+  // No cart is recorded to hold more than it can.
+  claim every stretch in @stretches { stretch.worker.load <= stretch.worker.collector.cart_kg }
+
   // A handover was of one or more of this route's lanes.
   claim every stretch in @stretches {
     if stretch.handover is some(handover) {
@@ -99,6 +102,14 @@ pub table Refusal | message: Str {
 }
 
 pub fn Route.new(owner: Collector, start: Place, take lanes: List<Lane>, now: Moment) -> Route {
+  // The owner holds every lane, and sets out with an empty cart.
+  claim result.lanes == old lanes and result.stretches.size == 1
+  claim result.stretches[0] == Stretch {
+    worker: Worker { collector: owner, turn: 0, place: start, load: 0, since: now },
+    first: 0,
+    end: result.lanes.size,
+  }
+
   worker = Worker { collector: owner, turn: 0, place: start, load: 0, since: now }
   stretch = Stretch { worker, first: 0, end: lanes.size }
   Route { lanes, stretches: [stretch] }
@@ -111,7 +122,9 @@ pub fn Route.next_lane(self, stretch: Stretch) -> read Lane? {
 
 pub fn Route.begin(edit self, index: Size, now: Moment) {
   require index < @stretches.size
-  claim if fails { self == old self } else { @stretches[index].is_serving }
+  spec was = (old @stretches)[index]
+  claim succeeds == (not was.is_serving and was.first + was.visits.size < was.end)
+  claim if fails { self == old self } else { has_begun(old self, self, index, now) }
 
   edit stretch = @stretches[index]
   if stretch.is_serving { fail Refusal.already_serving }
@@ -126,18 +139,9 @@ pub fn Route.begin(edit self, index: Size, now: Moment) {
 pub fn Route.finish(edit self, index: Size, served: Households?, now: Moment) {
   require index < @stretches.size
   spec was = (old @stretches)[index]
-  claim if fails { self == old self }
   claim succeeds
     == (was.is_serving and (served else 0) <= @lanes[was.first_unfinished()].households)
-  claim if succeeds {
-    households = served else @lanes[was.first_unfinished()].households
-    @stretches[index].visits == was.visits + [Visit { households, finished: now }]
-  }
-
-  claim @stretches.size == old @stretches.size
-  claim every other in 0..@stretches.size {
-    other == index or @stretches[other] == (old @stretches)[other]
-  }
+  claim if fails { self == old self } else { has_finished(old self, self, index, served, now) }
 
   edit stretch = @stretches[index]
   if not stretch.is_serving { fail Refusal.not_serving }
@@ -156,6 +160,8 @@ pub fn Route.finish(edit self, index: Size, served: Households?, now: Moment) {
 
 pub fn Route.set_load(edit self, index: Size, load: Kilograms) {
   require index < @stretches.size
+  claim succeeds == (load <= (old @stretches)[index].worker.collector.cart_kg)
+  claim if fails { self == old self } else { has_set_load(old self, self, index, load) }
 
   edit worker = @stretches[index].worker
   if load > worker.collector.cart_kg { fail Refusal.overloaded }

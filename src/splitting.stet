@@ -178,6 +178,12 @@ pub fn Route.split(edit self, helper: Worker, situation: Situation) -> Offer? {
       and helper_finish(@lanes[taken.first..taken.end], helper) < alone
   }
 
+  // The helper sets out from where they are, with what's in their cart.
+  claim if result is not none {
+    taken = @stretches[@stretches.size - 1].worker
+    taken.load == helper.load and taken.place == helper.place and taken.since == situation.now
+  }
+
   offer = try @best_offer(helper, situation)
   edit owned = @stretches[offer.index]
   taken = Stretch {

@@ -1,0 +1,45 @@
+// What the claims about a collector's report mean. None of this is in the built program.
+part of route
+
+// Stretch `index` is all that may differ.
+spec fn changes_only(was: Route, now: Route, index: Int) -> Bool {
+  0 <= index < was.stretches.size
+    and now.lanes == was.lanes
+    and now.stretches.size == was.stretches.size
+    and every i in 0..was.stretches.size { i == index or now.stretches[i] == was.stretches[i] }
+}
+
+// The collector has reached their next lane. Their load is as it was.
+pub spec fn has_begun(was: Route, now: Route, index: Int, at: Moment) -> Bool {
+  if not changes_only(was, now, index) { return false }
+  before = was.stretches[index]
+  lane = was.lanes.get(before.first + before.visits.size) else return false
+  worker = Worker { ..before.worker, place: lane.place, since: at }
+  not before.is_serving and now.stretches[index] == Stretch { ..before, worker, is_serving: true }
+}
+
+// The begun lane is credited once, and its expected load goes into the cart, up to full.
+pub spec fn has_finished(
+  was: Route,
+  now: Route,
+  index: Int,
+  served: Households?,
+  at: Moment,
+) -> Bool {
+  if not changes_only(was, now, index) { return false }
+  (before, after) = (was.stretches[index], now.stretches[index])
+  lane = was.lanes.get(before.first + before.visits.size) else return false
+  worker = Worker { ..before.worker, load: after.worker.load, since: at }
+  before.is_serving
+    and after == Stretch { ..before, worker, visits: after.visits, is_serving: false }
+    and after.visits
+      == before.visits + [Visit { households: served else lane.households, finished: at }]
+    and after.worker.load == min(before.worker.load + lane.kg, before.worker.collector.cart_kg)
+}
+
+// The cart holds what its collector says, and nothing else has changed.
+pub spec fn has_set_load(was: Route, now: Route, index: Int, load: Kilograms) -> Bool {
+  if not changes_only(was, now, index) { return false }
+  before = was.stretches[index]
+  now.stretches[index] == Stretch { ..before, worker: Worker { ..before.worker, load } }
+}
