@@ -33,6 +33,14 @@ claim before day.Day.save(_, name, now) {
   last day.Day.load(_, name) returned was and route.keeps_work(was, now)
 }
 
+// A save moves a boundary only by a fair split, judged by the time and duties that were just read.
+claim before day.Day.save(_, name, now) {
+  last day.Day.load(_, name) returned was
+    and (route.keeps_boundaries(was, now)
+      or (last day.Day.situation(_, was) returned situation
+        and route.is_fair_split(was, now, situation)))
+}
+
 claim never uses files except [
   files.read,
   day.create,

@@ -269,6 +269,17 @@ test "a route file whose handover names lanes that it lacks is refused" with sce
   })
 }
 
+test "a route file that has lost a helper's handover is refused" with scenarios {
+  with_day(() => {
+    _ = work("bala", "begin\ndone\n")
+    saved = read_file("day/routes/asha.json") else panic("the day is open")
+    (before, some(_)) = saved.cut_text(`,"handover":{`) else panic("bala has taken a stretch")
+    write_file("day/routes/asha.json", before + `,"handover":null}]}`)
+    result = run_command("record day")
+    expect result.exit_code == 1 and result.stderr.contains("is damaged: breaks a rule")
+  })
+}
+
 test "whatever fails, a split happens whole or not at all" with scenarios {
   with_day(() => {
     _ = work("bala", "begin\n")  // This leaves one stretch to take, so there's one right outcome.

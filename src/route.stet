@@ -66,6 +66,10 @@ pub type Route { pub readonly lanes: List<Lane>, pub readonly stretches: List<St
   // No cart is recorded to hold more than it can.
   claim every stretch in @stretches { stretch.worker.load <= stretch.worker.collector.cart_kg }
 
+  // The first stretch is the route's own collector's, and every other one was handed over.
+  claim @stretches.size >= 1
+    and every i, stretch in @stretches { (stretch.handover is none) == (i == 0) }
+
   // A handover was of one or more of this route's lanes.
   claim every stretch in @stretches {
     if stretch.handover is some(handover) {
@@ -77,7 +81,8 @@ pub type Route { pub readonly lanes: List<Lane>, pub readonly stretches: List<St
 
 pub Route is Json { is_saved = true }
 
-// No lane is added or lost, a lane that was begun stays with its collector, and no credit changes.
+// No lane is added or lost, a lane that was begun stays with its collector, and no credit changes,
+// not even from "own" to "for others". No stretch grows, so one that's finished stays finished.
 pub spec fn keeps_work(was: Route, now: Route) -> Bool {
   now.lanes == was.lanes
     and now.stretches.size >= was.stretches.size
@@ -86,7 +91,10 @@ pub spec fn keeps_work(was: Route, now: Route) -> Bool {
 
 spec fn continues(was: Stretch, now: Stretch) -> Bool {
   now.worker.collector == was.worker.collector
+    and now.worker.turn == was.worker.turn
+    and now.handover == was.handover
     and now.first == was.first
+    and now.end <= was.end
     and now.end >= was.first + was.visits.size + (if was.is_serving { 1 } else { 0 })
     and (not was.is_serving or now.is_serving or now.visits.size > was.visits.size)
     and now.visits.size >= was.visits.size

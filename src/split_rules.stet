@@ -1,6 +1,61 @@
 // What the claims about a split mean. None of this is in the built program.
 part of route
 
+// Every lane is in the stretch that it was in.
+pub spec fn keeps_boundaries(was: Route, now: Route) -> Bool {
+  now.stretches.size == was.stretches.size and every i in 0..was.stretches.size {
+    now.stretches[i].first == was.stretches[i].first
+      and now.stretches[i].end == was.stretches[i].end
+  }
+}
+
+// One split is all that has changed, and it's a fair one for the helper as they're now recorded.
+pub spec fn is_fair_split(was: Route, now: Route, situation: Situation) -> Bool {
+  any index in 0..was.stretches.size { is_fair_split_of(was, now, index, situation) }
+}
+
+spec fn is_fair_split_of(was: Route, now: Route, index: Int, situation: Situation) -> Bool {
+  count = was.stretches.size
+  if not (0 <= index < count and now.stretches.size == count + 1) { return false }
+  (whole, kept, taken) = (was.stretches[index], now.stretches[index], now.stretches[count])
+  handover = taken.handover else return false
+
+  // The helper gets the far end, all unbegun, and the owner keeps the rest.
+  begun = whole.visits.size + if whole.is_serving { 1 } else { 0 }
+  if not (whole.first + begun <= taken.first < taken.end <= was.lanes.size) { return false }
+
+  lanes = was.lanes[taken.first..taken.end]
+  alone = owner_finish(was.lanes, whole, whole.end, situation)
+  together =
+    max(owner_finish(was.lanes, kept, kept.end, situation), helper_finish(lanes, taken.worker))
+
+  now.lanes == was.lanes
+    and taken.end == whole.end
+    and kept == Stretch { ..whole, end: taken.first }
+    and (every i in 0..count { i == index or now.stretches[i] == was.stretches[i] })
+    and taken.visits.is_empty()
+    and not taken.is_serving
+    and fits(lanes, taken.worker)
+    // Each of the two is expected to finish before the owner would have done alone.
+    and together < alone
+    // The record of the split is true.
+    and handover.from == whole.worker.collector.name
+    and handover.at == situation.now
+    and handover.lane_count == lanes.size
+    and handover.seconds_saved == alone - together
+    and handover.was_owner_absent == not situation.on_duty.has(handover.from)
+}
+
+// The route's last stretch starts from the helper's place and load, and is their next turn.
+pub spec fn carries_over(helper: Worker, now: Route) -> Bool {
+  stretch = now.stretches.last() else return false
+  taken = stretch.worker
+  taken.collector == helper.collector
+    and taken.place == helper.place
+    and taken.load == helper.load
+    and taken.turn == helper.turn + 1
+}
+
 // The lanes are unbegun, they fit in the helper's cart, and the pair would finish earlier.
 spec fn is_allowed(
   lanes: [Lane],
@@ -13,6 +68,16 @@ spec fn is_allowed(
     and fits(lanes[cut..stretch.end], helper)
     and pair_finish(lanes, stretch, cut, helper, situation)
       < owner_finish(lanes, stretch, stretch.end, situation)
+}
+
+// The split is allowed, and the offer describes it rightly.
+spec fn is_true_offer(route: Route, offer: Offer, helper: Worker, situation: Situation) -> Bool {
+  stretch = route.stretches.get(offer.index) else return false
+  is_allowed(route.lanes, stretch, offer.cut, helper, situation)
+    and offer.is_owner_absent == not situation.on_duty.has(stretch.worker.collector.name)
+    and offer.seconds_saved
+      == owner_finish(route.lanes, stretch, stretch.end, situation)
+        - pair_finish(route.lanes, stretch, offer.cut, helper, situation)
 }
 
 spec fn can_split(lanes: [Lane], stretch: Stretch, helper: Worker, situation: Situation) -> Bool {

@@ -89,7 +89,7 @@ fn Route.offer_in(self, index: Size, helper: Worker, situation: Situation) -> Of
   require index < @stretches.size
   spec owned = @stretches[index]
   claim if result is some(offer) {
-    offer.index == index and is_allowed(@lanes, owned, offer.cut, helper, situation)
+    offer.index == index and is_true_offer(self, offer, helper, situation)
   }
 
   // No allowed cut is overlooked, and none is better.
@@ -132,10 +132,7 @@ fn Route.offer_in(self, index: Size, helper: Worker, situation: Situation) -> Of
 }
 
 pub fn Route.best_offer(self, helper: Worker, situation: Situation) -> Offer? {
-  claim if result is some(offer) {
-    offer.index < @stretches.size
-      and is_allowed(@lanes, @stretches[offer.index], offer.cut, helper, situation)
-  }
+  claim if result is some(offer) { is_true_offer(self, offer, helper, situation) }
 
   claim if result is none {
     every stretch in @stretches { not can_split(@lanes, stretch, helper, situation) }
@@ -160,28 +157,11 @@ pub fn Route.split(edit self, helper: Worker, situation: Situation) -> Offer? {
       and every stretch in @stretches { not can_split(@lanes, stretch, helper, situation) }
   }
 
-  claim if result is some(offer) {
-    was = (old @stretches)[offer.index]
-    kept = @stretches[offer.index]
-    taken = @stretches[@stretches.size - 1]
-    alone = owner_finish(@lanes, was, was.end, situation)
+  claim if result is some(offer) { is_fair_split_of(old self, self, offer.index, situation) }
 
-    // The helper gets the far end, all unbegun, and the owner keeps the rest.
-    @stretches.size == (old @stretches.size) + 1
-      and taken.worker.collector == helper.collector
-      and was.first_unbegun() <= taken.first < taken.end
-      and taken.end == was.end
-      and kept == Stretch { ..was, end: taken.first }
-      and fits(@lanes[taken.first..taken.end], helper)
-      // Each of the two is expected to finish before the owner would have done alone.
-      and owner_finish(@lanes, kept, kept.end, situation) < alone
-      and helper_finish(@lanes[taken.first..taken.end], helper) < alone
-  }
-
-  // The helper sets out from where they are, with what's in their cart.
+  // The helper sets out now, from where they are, with what's in their cart.
   claim if result is not none {
-    taken = @stretches[@stretches.size - 1].worker
-    taken.load == helper.load and taken.place == helper.place and taken.since == situation.now
+    carries_over(helper, self) and @stretches[@stretches.size - 1].worker.since == situation.now
   }
 
   offer = try @best_offer(helper, situation)
