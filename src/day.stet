@@ -49,8 +49,18 @@ pub fn open(folder: Path) -> Day {
 
 pub fn Day.crew(self) -> [Text] { @settings.crew }
 
+fn Day.route_file(self, name: Str) -> Path { "{@folder}/routes/{name}.json" }
+
+fn Day.lock_file(self, name: Str) -> Path { "{@folder}/locks/{name}.route" }
+
 // Needs no lock, since a save replaces the whole file in one step.
-pub fn Day.load(self, name: Str) -> Route { read_saved<Route>("{@folder}/routes/{name}.json") }
+pub fn Day.load(self, name: Str) -> Route {
+  claim if succeeds {
+    any read_saved<Route>(path) returned saved { path == @route_file(name) and saved == result }
+  }
+
+  read_saved<Route>(@route_file(name))
+}
 
 pub fn Day.load_all(self) -> Map<Text, Route> {
   var routes = Map<Text, Route>()
@@ -80,19 +90,40 @@ pub fn Day.change<E>(
   wait: Duration,
   change: fn(edit Route) fails E | StillLocked | io.Error | error.Error,
 ) -> Route {
-  _lock = io.lock("{@folder}/locks/{name}.route", wait) catch io.Error { reason: :busy, .. } {
+  // The route is read only once its own lock is held, with everyone else kept out.
+  claim io.lock.calls.size <= 1
+  claim before io.lock(path, _, is_shared) { path == @lock_file(name) and not is_shared }
+  claim before Day.load(today, loaded) { today == self and loaded == name and io.lock returned _ }
+
+  // It's saved once, to the same route. A save borrows the lock, so that's still held.
+  claim Day.save.calls.size <= 1
+  claim before Day.save(today, saved, _, _) { today == self and saved == name }
+
+  // The caller is told of no change that wasn't saved.
+  claim if succeeds {
+    last Day.load returned was and (result == was or Day.save(changed: result) returned _)
+  }
+
+  lock = io.lock(@lock_file(name), wait) catch io.Error { reason: :busy, .. } {
     fail StillLocked {}
   }
 
   was = @load(name)
   var changed = copy was
   change(edit changed)
-  if changed != was { @save(name, changed) }
+  if changed != was { @save(name, changed, lock) }
   changed
 }
 
-fn Day.save(self, name: Str, changed: Route) {
-  io.save("{@folder}/routes/{name}.json", json.encode(changed))
+fn Day.save(self, name: Str, changed: Route, _held: io.Lock) {
+  claim never uses files except [io.save]
+  claim before io.save(path, saved, is_durable) {
+    path == @route_file(name) and json.spells(saved, changed) and is_durable
+  }
+
+  claim if succeeds { io.save returned _ }
+
+  io.save(@route_file(name), json.encode(changed))
 }
 
 pub fn Day.watch_routes(self) -> TreeWatch { file_watch.watch_tree("{@folder}/routes", []) }

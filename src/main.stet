@@ -29,17 +29,20 @@ Command is cli.Cli
 OpenOptions is cli.Cli
 
 // Whatever is saved keeps every lane, begun lane and credit of the route that was just read.
-claim before day.Day.save(_, name, now) {
+claim before day.Day.save(_, name, now, _) inside day.Day.change {
   last day.Day.load(_, name) returned was and route.keeps_work(was, now)
 }
 
 // A save moves a boundary only by a fair split, judged by the time and duties that were just read.
-claim before day.Day.save(_, name, now) {
+claim before day.Day.save(_, name, now, _) inside day.Day.change {
   last day.Day.load(_, name) returned was
     and (route.keeps_boundaries(was, now)
       or (last day.Day.situation(_, was) returned situation
         and route.is_fair_split(was, now, situation)))
 }
+
+// So the lock that a save borrows can only be the one that its own change took.
+claim never uses io.lock except [day.Day.change]
 
 claim never uses files except [
   files.read,
