@@ -41,6 +41,12 @@ claim before day.Day.save(_, name, now, _) inside day.Day.change {
         and route.is_fair_split(was, now, situation)))
 }
 
+// A save that failed may still have happened, so a process that has had one saves nothing more.
+claim before day.Day.save(_, _, _, _) { day.Day.save never failed }
+
+// Each of these two claims whose stretch it changes, and how.
+claim never uses day.Day.change except [shift.Shift.report, shift.Shift.settle]
+
 // So the lock that a save borrows can only be the one that its own change took.
 claim never uses io.lock except [day.Day.change]
 

@@ -280,6 +280,19 @@ test "a route file that has lost a helper's handover is refused" with scenarios 
   })
 }
 
+test "nothing is recorded against a stretch that isn't the collector's" with scenarios {
+  with_day(() => {
+    asha = on_duty("asha")
+    balas = read_file("day/routes/bala.json") else panic("the day is open")
+    write_file("day/routes/asha.json", balas)
+    asha.type_text("begin\n")
+    expect asha.wait_for_exit(1s) == 1
+    expect asha.stderr().contains("stretch is missing from its route file")
+    expect run_command("work day asha", input: "begin\n").exit_code == 1
+    expect read_file("day/routes/asha.json") == balas
+  })
+}
+
 test "whatever fails, a split happens whole or not at all" with scenarios {
   with_day(() => {
     _ = work("bala", "begin\n")  // This leaves one stretch to take, so there's one right outcome.

@@ -18,11 +18,38 @@ pub type Shift {
   stretches_seen: Size = 0,   // How many of its stretches `take_losses` has been through.
   pub readonly has_met_unreadable_route: Bool = false,
 }
+  claim is_held_by(@route, @index, @name)
+
+  // A process never leaves a stretch that still has work.
+  claim every method {
+    @name == old @name
+      and if (old self).stretch().has_work() {
+        @route_name == old @route_name and @index == old @index
+      }
+  }
+
+spec fn is_held_by(current: Route, index: Int, name: Str) -> Bool {
+  current.stretches.get(index) is some(stretch) and stretch.worker.collector.name == name
+}
 
 pub type Report = begin | done(Households?) | cart(Kilograms)
 
+// The report is all that has changed, and it's recorded against stretch `index`.
+spec fn records(report: Report, was: Route, now: Route, index: Int) -> Bool {
+  stretch = now.stretches.get(index) else return false
+  match report {
+    :begin => route.has_begun(was, now, index, stretch.worker.since)
+    :done(served) => route.has_finished(was, now, index, served, stretch.worker.since)
+    :cart(load) => route.has_set_load(was, now, index, load)
+  }
+}
+
 // Goes on duty, and carries on from wherever this collector's last process stopped.
 pub fn start(take today: Day, name: Str) -> Shift {
+  // A process acts for the collector whose duty lock it took before it read anything.
+  claim before Day.load(_, _) { Day.report_for_duty(name: name) returned _ }
+  claim if succeeds { result.name == name }
+
   duty = today.report_for_duty(name)
   own = today.load(name)
   check_holder(own, 0, name)
@@ -34,6 +61,8 @@ pub fn start(take today: Day, name: Str) -> Shift {
 
 // Only the holder of a collector's duty lock gives them a stretch, so none appears during this.
 fn Shift.find_latest_stretch(edit self) {
+  proved require not @stretch().has_work()
+
   for route_name, loaded in @day.load_all() {
     for index, stretch in loaded.stretches {
       if stretch.worker.collector.name == @name and stretch.worker.turn > @stretch().worker.turn {
@@ -54,6 +83,23 @@ pub fn Shift.stretch(self) -> read Stretch { @route.stretches[@index] }
 
 // Fails with a `route.Refusal` if the report doesn't suit the route as it is now.
 pub fn Shift.report(edit self, report: Report) {
+  // What's saved is just what this collector reported, and goes to a stretch of their own.
+  claim before Day.save(_, route_name, now, _) {
+    route_name == old @route_name
+      and last Day.load(_, route_name) returned was
+      and is_held_by(was, old @index, old @name)
+      and records(report, was, now, old @index)
+  }
+
+  // A report that's accepted has been recorded.
+  claim if succeeds {
+    last Day.load returned was and records(report, was, @route, @index)
+  }
+
+  // It saves once at most, and doesn't hide a save that failed.
+  claim before Day.save(_, _, _, _) { Day.save never called }
+  claim if succeeds or fails route.Refusal { Day.save never failed }
+
   @route = @day.change(@route_name, forever, (edit locked) => {
     check_holder(locked, @index, @name)
     match report {
@@ -93,6 +139,10 @@ pub fn Shift.look_for_stretch(edit self) -> Search {
   // A stretch never grows, so one that's finished in an old copy of the route is still finished.
   require not @stretch().has_work()
 
+  // It takes one stretch at most, and doesn't hide a save that failed.
+  claim before Day.save(_, _, _, _) { Day.save never called }
+  claim if succeeds { Day.save never failed }
+
   helper = @stretch().worker
   var offers = List<(Text, Offer)>(), outcome = Search.nothing
   for name in @day.crew() {
@@ -113,7 +163,7 @@ pub fn Shift.look_for_stretch(edit self) -> Search {
 
   offers.sort_by(((_, offer)) => offer.rank())
   for (name, _) in offers {
-    is_taken = @settle(name, helper) catch StillLocked(_) {
+    is_taken = @settle(name) catch StillLocked(_) {
       outcome = :locked_out
       continue
     }
@@ -125,7 +175,30 @@ pub fn Shift.look_for_stretch(edit self) -> Search {
 }
 
 // The owner or another helper may have got to the lock first, so the boundary is worked out afresh.
-fn Shift.settle(edit self, route_name: Str, helper: Worker) -> Bool {
+fn Shift.settle(edit self, route_name: Str) -> Bool {
+  proved require not @stretch().has_work()
+
+  // A stretch goes only to this collector, with the load and place of their finished one.
+  claim before Day.save(_, _, now, _) {
+    last Day.load returned was
+      and now.stretches.size == was.stretches.size + 1
+      and route.carries_over((old self).stretch().worker, now)
+  }
+
+  // From then on, the process follows the new stretch.
+  claim if succeeds and result {
+    Day.save(name: @route_name, changed: @route) returned _ and @index == @route.stretches.size - 1
+  }
+
+  // Otherwise nothing has changed, unless a file failed, which ends the process.
+  claim if fails StillLocked or (succeeds and not result) {
+    Day.save never called
+      and @route_name == old @route_name
+      and @index == old @index
+      and @route == old @route
+  }
+
+  helper = @stretch().worker
   var is_taken = false
   settled = @day.change(route_name, patience, (edit locked) => {
     is_taken = locked.split(helper, @day.situation(locked)) is not none
