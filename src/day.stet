@@ -96,8 +96,9 @@ pub fn Day.change<E>(
   claim before Day.load(today, loaded) { today == self and loaded == name and io.lock returned _ }
 
   // It's saved once, to the same route. A save borrows the lock, so that's still held.
-  claim Day.save.calls.size <= 1
-  claim before Day.save(today, saved, _, _) { today == self and saved == name }
+  claim before Day.save(today, saved, _, _) {
+    today == self and saved == name and Day.save never called
+  }
 
   // The caller is told of no change that wasn't saved.
   claim if succeeds {
@@ -126,6 +127,10 @@ fn Day.save(self, name: Str, changed: Route, _held: io.Lock) {
   io.save(@route_file(name), json.encode(changed))
 }
 
+// A process may be paused or die in a save, between the rename and the sync. Others can then read a
+// route that a power cut would take back, until this is called.
+pub fn Day.sync_routes(self) { io.sync("{@folder}/routes") }
+
 pub fn Day.watch_routes(self) -> TreeWatch { file_watch.watch_tree("{@folder}/routes", []) }
 
 // Whether something that `watch_routes` reported may have changed this route.
@@ -147,9 +152,8 @@ pub fn Day.report_for_duty(self, name: Str) -> Duty {
     :failed(reason) => fail file.error(reason)
   }
 
-  // Their last process may have died in a save, between the rename and the sync. What this one is
-  // about to read and show has to outlast a power cut.
-  io.sync("{@folder}/routes")
+  // What this process is about to read and show has to outlast a power cut.
+  @sync_routes()
   Duty { file }
 }
 

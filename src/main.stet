@@ -56,6 +56,7 @@ claim never uses files except [
   day.Day.save,
   day.Day.report_for_duty,
   io.lock,
+  io.sync,
 ]
 
 fn open_day(folder: Path, plan_folder: Path, options: OpenOptions) {

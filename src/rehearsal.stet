@@ -2,6 +2,7 @@
 import error
 import io
 import tasks
+import ./day
 import ./route { Refusal }
 import ./shift { Shift }
 import ./wording
@@ -42,7 +43,11 @@ fn advance(edit mine: Shift) -> Bool {
 
 // Works until nothing is worth taking.
 pub fn run(edit mine: Shift) {
+  claim before day.Day.save(_, _, _, _) { day.Day.save never failed }
+
   loop {
+    invariant day.Day.save never failed
+
     mine.refresh()
     if advance(edit mine) { continue }
 

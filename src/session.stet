@@ -86,6 +86,8 @@ fn wait_for_change(edit watch: TreeWatch?, route_name: Str) -> Bool {
 }
 
 pub fn run(edit mine: Shift) {
+  claim before day.Day.save(_, _, _, _) { day.Day.save never failed }
+
   var watch: TreeWatch? = mine.day.watch_routes() catch e {
     warn_unwatched(e)
     none
@@ -94,6 +96,8 @@ pub fn run(edit mine: Shift) {
   guide(edit mine)
   var lines = streams.LineReader.new(system.no_limit), has_ended = false
   while not has_ended {
+    invariant day.Day.save never failed
+
     (has_changed, input) =
       tasks.race(() => wait_for_change(edit watch, mine.route_name), () => Stdin.read(4096))
     if has_changed and tell_losses(edit mine) { say(wording.position(mine.route, mine.stretch())) }
@@ -108,6 +112,8 @@ pub fn run(edit mine: Shift) {
     }
 
     while lines.next_from_buffer(edit typed, has_ended) {
+      invariant day.Day.save never failed
+
       if not answer(edit mine, lines.line()) { return }
     }
   }

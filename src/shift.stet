@@ -163,6 +163,8 @@ pub fn Shift.look_for_stretch(edit self) -> Search {
 
   offers.sort_by(((_, offer)) => offer.rank())
   for (name, _) in offers {
+    invariant Day.save never called
+
     is_taken = @settle(name) catch StillLocked(_) {
       outcome = :locked_out
       continue
@@ -198,6 +200,14 @@ fn Shift.settle(edit self, route_name: Str) -> Bool {
       and @route == old @route
   }
 
+  // A helper is given one stretch at a time.
+  claim before Day.save(_, _, _, _) { Day.save never called }
+
+  // Their stretch may be finished only because of someone else's split. If a power cut undid that
+  // one and kept this one, they'd have two.
+  claim before Day.save(_, _, _, _) { Day.sync_routes returned _ }
+
+  @day.sync_routes()
   helper = @stretch().worker
   var is_taken = false
   settled = @day.change(route_name, patience, (edit locked) => {
