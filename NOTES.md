@@ -20,6 +20,7 @@
 4. A split happens only if it brings the pair's estimated finish earlier.
 5. A split takes one connected stretch from the far end, and the owner keeps the rest.
 6. Every household served is credited once, to whoever served it, and the credit is never lost.
+7. I have unfinished lanes in one stretch at most, over all the routes, and my process follows it.
 
 ## Other rules
 - A helper goes first to the nearest stretch of an absent owner, and otherwise to the one that

@@ -63,6 +63,10 @@ pub fn Day.load(self, name: Str) -> Route {
 }
 
 pub fn Day.load_all(self) -> Map<Text, Route> {
+  claim if succeeds {
+    every name in @settings.crew { result.has(name) }
+  }
+
   var routes = Map<Text, Route>()
   for name in @crew() { routes[name] = @load(name) }
   routes

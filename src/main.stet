@@ -11,6 +11,7 @@ import ./route
 import ./session
 import ./shift
 import ./status
+import ./turns
 
 // Lets waste collectors who finish early take a stretch of a neighbor's round.
 type Command =
@@ -27,6 +28,9 @@ data OpenOptions {
 
 Command is cli.Cli
 OpenOptions is cli.Cli
+
+// A day begins with one stretch for each collector.
+claim before day.create(_, _, routes, _) { turns.is_new_day(routes) }
 
 // Whatever is saved keeps every lane, begun lane and credit of the route that was just read.
 claim before day.Day.save(_, name, now, _) inside day.Day.change {

@@ -6,6 +6,7 @@ import io
 import system
 import unicode
 import ./route { Route }
+import ./turns
 import ./ward {
   CartSize, Collector, Coordinate, Households, Kilograms, Lane, Place, ServingTime, UnloadingTime,
   WalkingSpeed,
@@ -70,6 +71,8 @@ fn read_crew(path: Path) -> List<CrewRow> {
 
 // Returns each collector's name and route, in the crew's order.
 pub fn read(folder: Path, now: Moment) -> Map<Text, Route> {
+  claim if succeeds { turns.is_new_day(result) }
+
   var routes = Map<Text, Route>(), crew_keys = Set<Text>(), lane_owners = Map<Text, Text>()
   for row in read_crew("{folder}/crew.csv") {
     CrewRow { name, cart_kg, x, y, seconds_per_household, metres_per_minute, unload_minutes, .. } =

@@ -2,6 +2,7 @@
 import error
 import ./day { Day, Duty, StillLocked }
 import ./route { Offer, Route, Stretch, Worker }
+import ./turns
 import ./ward { Households, Kilograms }
 
 // A lock is held for one save. A helper who has waited this long tries the next route.
@@ -50,6 +51,12 @@ pub fn start(take today: Day, name: Str) -> Shift {
   claim before Day.load(_, _) { Day.report_for_duty(name: name) returned _ }
   claim if succeeds { result.name == name }
 
+  // It follows a stretch that has work, which can only be the latest, or else it finds the latest.
+  claim if succeeds {
+    result.stretch().has_work()
+      or (last Day.load_all returned routes and turns.is_latest(routes, result.stretch().worker))
+  }
+
   duty = today.report_for_duty(name)
   own = today.load(name)
   check_holder(own, 0, name)
@@ -62,6 +69,9 @@ pub fn start(take today: Day, name: Str) -> Shift {
 // Only the holder of a collector's duty lock gives them a stretch, so none appears during this.
 fn Shift.find_latest_stretch(edit self) {
   proved require not @stretch().has_work()
+  claim if succeeds {
+    last Day.load_all returned routes and turns.is_latest(routes, @stretch().worker)
+  }
 
   for route_name, loaded in @day.load_all() {
     for index, stretch in loaded.stretches {
