@@ -21,12 +21,14 @@
 5. A split takes one connected stretch from the far end, and the owner keeps the rest.
 6. Every household served is credited once, to whoever served it, and the credit is never lost.
 7. I have unfinished lanes in one stretch at most, over all the routes, and my process follows it.
+8. In the record, served, nobody home and unserved add up to the plan's households.
 
 ## Other rules
 - A helper goes first to the nearest stretch of an absent owner, and otherwise to the one that
   brings its pair's finish forward the most. Any gain counts, even a second.
 - The boundary goes where the pair would finish earliest. On a tie, the helper takes less.
 - A helper walks the stretch in the route's order, and others may take from it in turn.
+- Whatever is served in a taken stretch counts as "for others", even lanes of one's own taken back.
 - A search happens only when a process starts or its collector types, so that nobody who has walked
   away is given work.
 - Walks follow the x and y axes. Someone who's overdue is expected to end that walk or lane now.

@@ -2,39 +2,22 @@
 import csv
 import unicode
 import zone { Zone }
-import ./route { Route, Stretch }
+import ./route { Route }
+import ./tally { Credit, Tally }
 import ./wording
 
-// Households by what became of them.
-pub data Credit { own: Int = 0, for_others: Int = 0, nobody_home: Int = 0, unserved: Int = 0 }
-
-fn Credit.add(edit self, route: Route, stretch: Stretch) {
-  served = stretch.visits.sum(visit => visit.households)
-  if stretch.handover is none { @own += served } else { @for_others += served }
-
-  next = stretch.first_unfinished()
-  @nobody_home += route.lanes[stretch.first..next].sum(lane => lane.households) - served
-  @unserved += route.lanes[next..stretch.end].sum(lane => lane.households)
-}
-
-fn Credit.row(self, name: Str) -> List<Text> {
-  [name, "{@own + @for_others}", "{@own}", "{@for_others}", "{@nobody_home}", "{@unserved}"]
+fn row(name: Str, credit: Credit) -> List<Text> {
+  Credit { own, for_others, nobody_home, unserved } = credit
+  [name, "{own + for_others}", "{own}", "{for_others}", "{nobody_home}", "{unserved}"]
 }
 
 pub fn credits(routes: Map<Text, Route>) -> Text {
-  var by_name = Map.of(routes.keys(), name => (name, Credit {})), total = Credit {}
-  for _, route in routes {
-    for stretch in route.stretches {
-      by_name.get_or_insert(stretch.worker.collector.name, Credit {}).add(route, stretch)
-      total.add(route, stretch)
-    }
-  }
-
+  Tally { by_name, total } = tally.of(routes)
   var rows: List<List<Text>> = [
     ["collector", "served", "own", "for others", "nobody home", "unserved"],
   ]
-  for name, credit in by_name { rows.push(credit.row(name)) }
-  rows.push(total.row("(all)"))
+  for name, credit in by_name { rows.push(row(name, credit)) }
+  rows.push(row("(all)", total))
   unicode.format_table(rows, [:left, :right, :right, :right, :right, :right])
 }
 

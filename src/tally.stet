@@ -1,0 +1,88 @@
+// The numbers in the day's record.
+part tally_rules
+
+import ./route { Route, Stretch }
+import ./ward { Lane }
+
+// Households by what became of them.
+pub data Credit { own: Int = 0, for_others: Int = 0, nobody_home: Int = 0, unserved: Int = 0 }
+
+pub data Tally { by_name: Map<Text, Credit>, total: Credit }
+
+fn Credit.add(edit self, route: Route, stretch: Stretch) {
+  claim every column: Column {
+    amount(self, column) == amount(old self, column) + due(route, stretch, column)
+  }
+
+  served = stretch.visits.sum(visit => visit.households)
+  if stretch.handover is none { @own += served } else { @for_others += served }
+
+  next = stretch.first_unfinished()
+  @nobody_home += route.lanes[stretch.first..next].sum(lane => lane.households) - served
+  @unserved += route.lanes[next..stretch.end].sum(lane => lane.households)
+}
+
+fn Tally.new(crew: [Text]) -> Tally {
+  claim result.total == Credit {} and every _, row in result.by_name { row == Credit {} }
+
+  Tally { by_name: Map.of(crew, name => (name, Credit {})), total: Credit {} }
+}
+
+fn Tally.add(edit self, route: Route) {
+  claim counted(@total) == counted(old @total) + households_in(route.lanes)
+  claim if rows_add_up(old self) { rows_add_up(self) }
+  claim every name: Text {
+    every column: Column {
+      cell(self, name, column)
+        == cell(old self, name, column) + share(route, route.stretches, name, column)
+    }
+  }
+
+  for done, stretch in route.stretches {
+    invariant counted(@total)
+      == counted(old @total) + route.stretches[..done].sum(each => held(route.lanes, each))
+    invariant if rows_add_up(old self) { rows_add_up(self) }
+    invariant every name: Text {
+      every column: Column {
+        cell(self, name, column)
+          == cell(old self, name, column) + share(route, route.stretches[..done], name, column)
+      }
+    }
+
+    @by_name.get_or_insert(stretch.worker.collector.name, Credit {}).add(route, stretch)
+    @total.add(route, stretch)
+  }
+
+  proof stretches_hold_every_household(route)
+}
+
+pub fn of(routes: Map<Text, Route>) -> Tally {
+  // Every household of the plan is counted once.
+  claim counted(result.total) == routes.values().sum(route => households_in(route.lanes))
+
+  // A collector's row has what's due from their own stretches, and from no others.
+  claim every name: Text {
+    every column: Column {
+      cell(result, name, column)
+        == routes.values().sum(route => share(route, route.stretches, name, column))
+    }
+  }
+
+  claim rows_add_up(result)
+
+  var tally = Tally.new(routes.keys())
+  for _, route in routes {
+    invariant rows_add_up(tally)
+    invariant every name: Text {
+      every column: Column {
+        cell(tally, name, column)
+            + _rest.entry_list().sum(left => share(left.value, left.value.stretches, name, column))
+          == routes.values().sum(each => share(each, each.stretches, name, column))
+      }
+    }
+
+    tally.add(route)
+  }
+
+  tally
+}
