@@ -4,7 +4,7 @@ import tasks
 import unix { Watch }
 import server/scenarios {
   CommandResult, HostProcess, becomes_true, check_all_or_nothing, read_file, run_command,
-  start_command, write_file,
+  start_command, wait, write_file,
 }
 
 // Everyone takes a minute for each household, and a second for each metre.
@@ -431,4 +431,185 @@ test "whatever fails, a crew that starts again serves every household once" with
     expect rehearse(["asha", "bala", "chhaya"]).all(result => result.exit_code == 0)
     expect credit("(all)").starts_with("45 ") and credit("(all)").ends_with(" 0 0")
   })
+}
+
+// A plain model of a whole day, which follows what each collector types and is told.
+type Who = asha | bala | chhaya
+type HomeCount = Int where 0 <= it <= 11
+type Weight = Int where 0 <= it <= 101
+type Action = begin | done(HomeCount) | serve_lane | cart(Weight) | look | go_home
+type Steps = List<(Who, Action)> where it.size <= 24
+type LaneState = waiting | begun | done
+
+data ModelLane {
+  route: Who,
+  name: Text,
+  households: Int,
+  kg: Int,
+  holder: Who,
+  state: LaneState = :waiting,
+  served: Int = 0,
+  was_taken: Bool = false,
+}
+
+data Model { lanes: List<ModelLane>, loads: [Int; 3] = [0; 3] }
+
+fn Model.new() -> Model {
+  var lanes = List<ModelLane>()
+  for name in ["First", "Second", "Third", "Fourth"] {
+    lanes.push(ModelLane { route: :asha, name, households: 10, kg: 35, holder: :asha })
+  }
+
+  lanes.push(ModelLane { route: :bala, name: "Market", households: 5, kg: 30, holder: :bala })
+  Model { lanes }
+}
+
+fn Model.unfinished(self, who: Who) -> List<ModelLane> {
+  @lanes.filter(lane => lane.holder == who and lane.state != :done)
+}
+
+// Returns false if the line has to be refused.
+fn Model.report(edit self, who: Who, line: Str) -> Bool {
+  edit load = @loads[Int(who)]
+  (word, rest) = line.cut(' ')
+  number = rest?.to_int()
+  if word == "look" { return true }
+  if word == "cart" and number is some(kg) {
+    if kg <= 100 { load = kg }
+    return kg <= 100
+  }
+
+  edit lane =
+    @lanes.first_where(next => next.holder == who and next.state != :done) else return false
+  if word == "begin" {
+    if lane.state != :waiting { return false }
+    lane.state = :begun
+  } else {
+    served = number else lane.households
+    if lane.state != :begun or served > lane.households { return false }
+    (lane.state, lane.served, load) = (:done, served, min(load + lane.kg, 100))
+  }
+
+  true
+}
+
+// The model doesn't choose a split. It checks each one that's announced, and follows it.
+fn Model.follow_splits(edit self, who: Who, told: Str) {
+  for line in told.lines() {
+    words =
+      (line.strip_prefix("Took ") else continue).replace(",", "").words().map(word => "{word}")
+    count = words[0].to_int() else panic("a split says how many lanes")
+    first = @lanes.find_where(lane => lane.name == words[2]) else panic("and names the first")
+    owner = @lanes[first].holder
+    taken = copy @lanes[first..first + count]
+
+    expect line.ends_with("from {owner.name}.") and @unfinished(who).is_empty()
+    expect taken.all(lane => lane.state == :waiting)
+    expect @unfinished(owner).last_items(count) == taken
+    expect @loads[Int(who)] + taken.sum(lane => lane.kg) <= 100
+    for edit lane in @lanes[first..first + count] { (lane.holder, lane.was_taken) = (who, true) }
+  }
+}
+
+fn model_credit(lanes: [ModelLane]) -> Text {
+  served = lanes.sum(lane => lane.served)
+  for_others = lanes.filter(lane => lane.was_taken).sum(lane => lane.served)
+  called_at = lanes.filter(lane => lane.state == :done).sum(lane => lane.households)
+  unserved = lanes.sum(lane => lane.households) - called_at
+  "{served} {served - for_others} {for_others} {called_at - served} {unserved}"
+}
+
+fn squeezed_lines(command: Str) -> List<Text> {
+  run_command(command).stdout.lines().map(line => line.words().list().join(" "))
+}
+
+fn Model.check_reports(self, is_on_duty: [Bool]) {
+  expect run_command("lanes day").stdout.lines()[1..].map(row => "{row.cut_last(',').0}")
+    == @lanes.map(lane => {
+      ModelLane { route, name, households, holder, state, served, .. } = lane
+      "{route.name},{name},{households},{holder.name},{state.name},{served}"
+    })
+
+  record = squeezed_lines("record day")
+  expect record[4] == "(all) {model_credit(@lanes)}"
+  status = squeezed_lines("status day")
+  for who in Who.all {
+    expect record[1 + Int(who)]
+      == "{who.name} {model_credit(@lanes.filter(lane => lane.holder == who))}"
+
+    // The status has a row for each stretch with work left, so a collector has one at most.
+    rows = status[1..].filter(row => row.words().get(1) == who.name)
+    left = @unfinished(who)
+    expect rows.size == min(left.size, 1)
+    next = left.first() else continue
+    doing = if next.state == :begun { "serving" } else { "walking" }
+    state = if is_on_duty[Int(who)] { doing } else { "off duty" }
+    cart = "{@loads[Int(who)]}/100 kg"
+    expect rows[0].starts_with(
+      "{next.route.name} {who.name} {state} {next.name} {left.size} {cart}"
+    )
+  }
+}
+
+fn play(steps: [(Who, Action)]) {
+  write_file("plan/routes/asha.csv", long_route.replace(",10,10,", ",10,35,"))
+  expect run_command("open day plan").exit_code == 0
+  var model = Model.new(), processes: List<HostProcess?> = [none, none, none]
+  for (who, action) in steps {
+    edit process = processes[Int(who)]
+    if process is none {
+      started = on_duty(who.name)
+      wait(1s)
+      model.follow_splits(who, started.stdout())
+      process = started
+    }
+
+    running = process else panic("it has been started")
+    lines: List<Text> = match action {
+      :begin => ["begin"]
+      :done(count) => ["done {count}"]
+      :serve_lane => ["begin", "done"]
+      :cart(kg) => ["cart {kg}"]
+      :look => ["look"]
+      :go_home => []
+    }
+
+    for line in lines {
+      heard = running.stdout().size
+      running.type_text("{line}\n")
+      wait(1s)
+      told = running.stdout()[heard..]
+      expect told.starts_with("No: ") != model.report(who, line)
+      model.follow_splits(who, told)
+    }
+
+    if action is :go_home {
+      running.signal(:kill)
+      _ = running.wait_for_exit(1s)
+      process = none
+    }
+
+    model.check_reports(processes.map(each_process => each_process is not none))
+  }
+}
+
+test "the reports agree with a plain model, whatever the crew does" (steps: Steps) with scenarios {
+  set_time_limit(120s)
+  with_plan(() => play(steps))
+}
+
+test "a new process carries on with the latest of several stretches" with scenarios {
+  // Chhaya's second stretch is in a file that's read before her first.
+  with_plan(() => play([
+    (:chhaya, :serve_lane),
+    (:chhaya, :go_home),
+    (:chhaya, :serve_lane),
+    (:chhaya, :serve_lane),
+    (:chhaya, :go_home),
+    (:chhaya, :look),
+    (:chhaya, :cart(30)),
+    (:chhaya, :go_home),
+    (:chhaya, :begin),
+    (:chhaya, :done(7)),
+  ]))
 }
