@@ -172,6 +172,16 @@ fn Day.is_on_duty(self, name: Str) -> Bool {
 
 // The time, and who is on duty among those with work left on this route.
 pub fn Day.situation(self, current: Route) -> Situation {
+  claim if succeeds { last Day.now returned now and result.now == now }
+
+  // Nobody with work left is taken to be absent, or at work, without asking the kernel.
+  claim if succeeds {
+    every stretch in current.stretches {
+      name = stretch.worker.collector.name
+      not stretch.has_work() or Day.is_on_duty(name: name) returned (result.on_duty.has(name))
+    }
+  }
+
   var on_duty = Set<Text>()
   for stretch in current.stretches {
     name = stretch.worker.collector.name

@@ -75,9 +75,29 @@ spec fn is_true_offer(route: Route, offer: Offer, helper: Worker, situation: Sit
   stretch = route.stretches.get(offer.index) else return false
   is_allowed(route.lanes, stretch, offer.cut, helper, situation)
     and offer.is_owner_absent == not situation.on_duty.has(stretch.worker.collector.name)
+    and offer.metres_away == ward.metres_between(helper.place, route.lanes[offer.cut].place)
     and offer.seconds_saved
       == owner_finish(route.lanes, stretch, stretch.end, situation)
         - pair_finish(route.lanes, stretch, offer.cut, helper, situation)
+}
+
+// An absent owner is never passed over for one who's at work. Among those at work, no split of this
+// stretch would save more time than the offer does.
+spec fn is_no_better(
+  lanes: [Lane],
+  stretch: Stretch,
+  offer: Offer,
+  helper: Worker,
+  situation: Situation,
+) -> Bool {
+  offer.is_owner_absent or every cut in 0..lanes.size {
+    if is_allowed(lanes, stretch, cut, helper, situation) {
+      situation.on_duty.has(stretch.worker.collector.name)
+        and owner_finish(lanes, stretch, stretch.end, situation)
+            - pair_finish(lanes, stretch, cut, helper, situation)
+          <= offer.seconds_saved
+    }
+  }
 }
 
 spec fn can_split(lanes: [Lane], stretch: Stretch, helper: Worker, situation: Situation) -> Bool {

@@ -84,7 +84,7 @@ fn earliest_cut(lanes: [Lane], stretch: Stretch, helper: Worker) -> Int {
   cut
 }
 
-// The cut that brings the pair's finish earliest. Of two that tie, it's the one that takes less.
+// The cut that brings the pair's finish earliest.
 fn Route.offer_in(self, index: Size, helper: Worker, situation: Situation) -> Offer? {
   require index < @stretches.size
   spec owned = @stretches[index]
@@ -101,6 +101,14 @@ fn Route.offer_in(self, index: Size, helper: Worker, situation: Situation) -> Of
     }
   }
 
+  // Of two that tie, it's the one that takes less.
+  claim if result is some(offer) {
+    every cut in offer.cut + 1..owned.end {
+      pair_finish(@lanes, owned, offer.cut, helper, situation)
+        < pair_finish(@lanes, owned, cut, helper, situation)
+    }
+  }
+
   stretch = @stretches[index]
   alone = seconds_left(@lanes, stretch, stretch.end, situation)
   var best_cut: Int = stretch.end, best_seconds = alone
@@ -114,6 +122,10 @@ fn Route.offer_in(self, index: Size, helper: Worker, situation: Situation) -> Of
 
     invariant every later in cut..stretch.end {
       best_seconds <= pair_finish(@lanes, stretch, later, helper, situation)
+    }
+
+    invariant every later in best_cut + 1..stretch.end {
+      best_seconds < pair_finish(@lanes, stretch, later, helper, situation)
     }
 
     seconds = pair_seconds(@lanes, stretch, cut, helper, situation)
@@ -138,8 +150,20 @@ pub fn Route.best_offer(self, helper: Worker, situation: Situation) -> Offer? {
     every stretch in @stretches { not can_split(@lanes, stretch, helper, situation) }
   }
 
+  claim if result is some(offer) {
+    every stretch in @stretches { is_no_better(@lanes, stretch, offer, helper, situation) }
+  }
+
   var best: Offer? = none
   for index in 0..@stretches.size {
+    invariant every stretch in @stretches[..index] {
+      if best is some(rival) {
+        is_no_better(@lanes, stretch, rival, helper, situation)
+      } else {
+        not can_split(@lanes, stretch, helper, situation)
+      }
+    }
+
     offer = @offer_in(index, helper, situation) else continue
     if best is some(rival) and rival.rank() <= offer.rank() { continue }
     best = offer

@@ -27,6 +27,10 @@ pub data Collector {
 pub fn metres_between(a: Place, b: Place) -> Int { (a.x - b.x).abs() + (a.y - b.y).abs() }
 
 pub fn Collector.seconds_to_walk(self, from: Place, to: Place) -> Int {
+  // The fewest whole seconds in which they cover the distance.
+  spec metres = max(from.x - to.x, to.x - from.x) + max(from.y - to.y, to.y - from.y)
+  claim (result - 1) * @metres_per_minute < metres * 60 <= result * @metres_per_minute
+
   (metres_between(from, to) * 60).ceil_div(@metres_per_minute)
 }
 
