@@ -214,6 +214,26 @@ test "an owner who can't watch the files hears of a split when they next type" w
   })
 }
 
+test "an owner who loses every lane is given no more until they type" with scenarios {
+  with_day(() => {
+    // Bala is an hour's walk from his lane, so he loses it although he's on duty.
+    saved = read_file("day/routes/bala.json") else panic("the day is open")
+    write_file(
+      "day/routes/bala.json",
+      saved.replace(`"turn":0,"place":{"x":120`, `"turn":0,"place":{"x":3720`),
+    )
+    asha = on_duty("asha")
+    bala = on_duty("bala")
+    expect work("chhaya", "").starts_with("Took 1 lane, Market, from bala.")
+    asha.signal(:kill)
+    wait(1h)
+    expect bala.stdout().ends_with("from you.\nNo lanes left, cart 0/100 kg.\n")
+
+    bala.type_text("\n")
+    expect becomes_true(1s, () => bala.stdout().contains("Took "))
+  })
+}
+
 test "a helper with a full cart is told to empty it" with scenarios {
   with_day(() => {
     _ = on_duty("asha")
@@ -393,6 +413,21 @@ test "the status and the record show a split" with scenarios {
   })
 }
 
+test "the record lists the splits in order, each as it was made" with scenarios {
+  with_day(() => {
+    _ = work("chhaya", "begin\ndone\n")
+    wait(5m)
+    _ = work("bala", "")
+    expect run_command("record day").stdout.ends_with("""
+
+      09:00  chhaya took 1 lane, Market, from bala, who was off duty.
+      09:00  chhaya took 4 lanes, First to Fourth, from asha, who was off duty.
+      09:05  bala took 4 lanes, First to Fourth, from chhaya, who was off duty.
+
+      """)
+  })
+}
+
 fn rehearse(names: [Str]) -> List<CommandResult> {
   tasks.map(names, name => run_command("work day {name}"))
 }
@@ -420,6 +455,37 @@ test "a rehearsal covers an absent collector, a cartful at a time" with scenario
 
     expect credit("bala") == "45 5 40 0 0"
     expect run_command("status day").stdout == "Every lane is done.\n"
+  })
+}
+
+test "a rehearsal empties a cart only if that makes room for the next lane" with scenarios {
+  with_plan(() => {
+    write_file(
+      "plan/routes/asha.csv",
+      "lane,households,kg,x,y\nA,1,150,0,0\nB,1,60,0,0\nC,1,40,0,0",
+    )
+    write_file("plan/routes/bala.csv", "lane,households,kg,x,y")
+    expect run_command("open day plan --rehearse 600").exit_code == 0
+    expect rehearse(["asha"])[0].stdout == """
+      asha: Serving: A (1 household, 150 kg). 3 lanes left, cart 0/100 kg.
+      asha: Emptied the cart.
+      asha: Serving: B (1 household, 60 kg). 2 lanes left, cart 0/100 kg.
+      asha: Serving: C (1 household, 40 kg). 1 lane left, cart 60/100 kg.
+      asha: Nothing is worth taking now.
+
+      """
+  })
+}
+
+test "a rehearsal carries on if a lane is taken during the walk to it" with scenarios {
+  with_plan(() => {
+    write_file("plan/crew.csv", crew.replace("bala,100,120", "bala,100,3720"))
+    write_file("plan/routes/asha.csv", "lane,households,kg,x,y")
+    expect run_command("open day plan --rehearse 600").exit_code == 0
+    bala = start_command("work day bala")
+    wait(1s)
+    expect rehearse(["chhaya"])[0].stdout.starts_with("chhaya: Took 1 lane, Market, from bala.")
+    expect bala.wait_for_exit(1m) == 0 and bala.stdout() == "bala: Nothing is worth taking now.\n"
   })
 }
 

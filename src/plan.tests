@@ -5,7 +5,7 @@ const lane_header = "lane,households,kg,x,y\n"
 fn disk_with_plan() -> FakeDisk {
   var disk = FakeDisk.new()
   disk.files["plan/crew.csv"] = copy "name,cart_kg,x,y\nasha,100,5,-5\nबाळा,80,0,0\n".bytes
-  disk.files["plan/routes/asha.csv"] = concat([lane_header, "\"Peth, north\", 12, 9, 40, 0\r\n"])
+  disk.files["plan/routes/asha.csv"] = concat([lane_header, "\"Peth, north\", 12, 9, 40, -3\r\n"])
   disk.files["plan/routes/बाळा.csv"] = copy lane_header.bytes
   disk
 }
@@ -22,9 +22,16 @@ test "a plan gives each collector a route, which may be empty" {
   routes = read("plan", Moment.epoch())
   expect routes.keys() == ["asha", "बाळा"]
   expect routes.get("asha")?.lanes
-    == [Lane { name: "Peth, north", households: 12, kg: 9, place: Place { x: 40, y: 0 } }]
+    == [Lane { name: "Peth, north", households: 12, kg: 9, place: Place { x: 40, y: -3 } }]
   expect routes.values()[0].stretches[0].worker.place == Place { x: 5, y: -5 }
-  expect routes.values()[0].stretches[0].worker.collector.unload_minutes == 15
+  expect routes.values()[0].stretches[0].worker.collector == Collector {
+    name: "asha",
+    cart_kg: 100,
+    seconds_per_household: 60,
+    metres_per_minute: 50,
+    unload_minutes: 15,
+  }
+
   expect routes.values()[1].lanes.is_empty()
 }
 
@@ -44,6 +51,9 @@ test "a mistake in the crew is refused" {
     ("Asha,100,0,0", `"Asha" is in the crew twice`),
     ("chhaya,100,0,0", "no such file"),
     ("../x,100,0,0", "no slash"),
+    ("-x,100,0,0", "no dot or dash"),
+    (" ,100,0,0", "printable"),
+    ("a\u{1b}b,100,0,0", "printable"),
     ("chhaya,0,0,0", "cart_kg"),
   )
   expect complaint_about("crew.csv", "name,cart_kg,x,y\nasha,100,0,0\n{row}\n").contains(expected)

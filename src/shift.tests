@@ -1,4 +1,6 @@
+import io
 import system { FakeDisk }
+import tasks
 import unix { FakeProcess }
 import ./samples { collector, east, lane }
 
@@ -40,4 +42,71 @@ test "a power cut can't give back a lost stretch to someone who has taken anothe
   if last_change == 8 { expect outcome is :taken }
   Disk.restart(each(0..40))
   expect unfinished_stretches("bala") <= 1
+}
+
+// Dev has no lanes. Of the two absent owners, Asha's lane is the further from him.
+fn open_day_for_dev(rehearsal: day.Speed? = none) -> Shift {
+  now = Clock.now()
+  routes: Map<Text, Route> = Map.of_pairs([
+    ("asha", Route.new(collector("asha"), east(0), [lane(900)], now)),
+    ("bala", Route.new(collector("bala"), east(0), [lane(100)], now)),
+    ("dev", Route.new(collector("dev"), east(0), [], now)),
+  ])
+  day.create("day", now, routes, rehearsal)
+  start(day.open("day"), "dev")
+}
+
+test "a helper waits two seconds for a lock, and then tries another route" {
+  var dev = open_day_for_dev()
+  _lock = io.lock("day/locks/bala.route")
+  began = Clock.now()
+  expect dev.look_for_stretch() == :taken and dev.route_name == "asha"
+  expect 2s <= Clock.now() - began < 3s
+}
+
+test "a helper who's locked out of every route is told so, and takes nothing" {
+  var dev = open_day_for_dev()
+  _locks = (io.lock("day/locks/asha.route"), io.lock("day/locks/bala.route"))
+  expect dev.look_for_stretch() == :locked_out
+  expect unfinished_stretches("dev") == 0
+}
+
+test "a helper isn't told that nothing is left when a route can't be read" {
+  var dev = open_day_for_dev()
+  for name in ["asha", "bala"] { Fs.files["day/routes/{name}.json"] = [] }
+  expect dev.look_for_stretch() == :unreadable and dev.has_met_unreadable_route
+}
+
+test "a rehearsal's clock runs faster from when the day was opened" {
+  opened = Clock.now()
+  dev = open_day_for_dev(rehearsal: 60)
+  _ = tasks.sleep(dev.day.real_time(2h))
+  expect 2m <= Clock.now() - opened < 2m + 1s
+  expect 2h <= dev.day.now() - opened < 2h + 1m
+}
+
+test "a collector hears once of each stretch that's taken from them, and of no other" {
+  now = Clock.now()
+  lanes = List.filled_by(8, _ => lane(0))
+  var routes: Map<Text, Route> =
+    Map.of_pairs([("asha", Route.new(collector("asha"), east(0), lanes, now))])
+  for name in ["bala", "chhaya"] { routes[name] = Route.new(collector(name), east(0), [], now) }
+  day.create("day", now, routes, none)
+  var asha = start(day.open("day"), "asha")
+
+  // Bala takes half, and goes off duty, so that Chhaya takes his lanes and not Asha's.
+  var bala = start(day.open("day"), "bala")
+  expect bala.look_for_stretch() == :taken
+  _ = take bala
+  var chhaya = start(day.open("day"), "chhaya")
+  expect chhaya.look_for_stretch() == :taken and chhaya.stretch().handover?.from == "bala"
+
+  asha.refresh()
+  expect asha.take_losses().map(taken => copy taken.worker.collector.name) == ["bala"]
+  expect asha.take_losses().is_empty()
+
+  // Neither a new process nor a return to the route brings up old news.
+  var bala_again = start(day.open("day"), "bala")
+  expect bala_again.take_losses().is_empty()
+  expect bala_again.look_for_stretch() == :taken and bala_again.take_losses().is_empty()
 }
