@@ -197,9 +197,11 @@ fn Shift.settle(edit self, route_name: Str) -> Bool {
       and route.carries_over((old self).stretch().worker, now)
   }
 
-  // From then on, the process follows the new stretch.
+  // From then on, the process follows the new stretch, and the route's earlier splits aren't news.
   claim if succeeds and result {
-    Day.save(name: @route_name, changed: @route) returned _ and @index == @route.stretches.size - 1
+    Day.save(name: @route_name, changed: @route) returned _
+      and @index == @route.stretches.size - 1
+      and @stretches_seen == @route.stretches.size
   }
 
   // Otherwise nothing has changed, unless a file failed, which ends the process.

@@ -105,7 +105,7 @@ test "a collector hears once of each stretch that's taken from them, and of no o
   expect asha.take_losses().map(taken => copy taken.worker.collector.name) == ["bala"]
   expect asha.take_losses().is_empty()
 
-  // Neither a new process nor a return to the route brings up old news.
+  // A new process doesn't bring up old news.
   var bala_again = start(day.open("day"), "bala")
   expect bala_again.take_losses().is_empty()
   expect bala_again.look_for_stretch() == :taken and bala_again.take_losses().is_empty()
