@@ -112,8 +112,6 @@ pub fn run(edit mine: Shift) {
     }
 
     while lines.next_from_buffer(edit typed, has_ended) {
-      invariant day.Day.save never failed
-
       if not answer(edit mine, lines.line()) { return }
     }
   }

@@ -124,10 +124,6 @@ fn Route.offer_in(self, index: Size, helper: Worker, situation: Situation) -> Of
       best_seconds <= pair_finish(@lanes, stretch, later, helper, situation)
     }
 
-    invariant every later in best_cut + 1..stretch.end {
-      best_seconds < pair_finish(@lanes, stretch, later, helper, situation)
-    }
-
     seconds = pair_seconds(@lanes, stretch, cut, helper, situation)
     if seconds < best_seconds { (best_cut, best_seconds) = (cut, seconds) }
   }

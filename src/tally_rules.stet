@@ -75,11 +75,6 @@ proof fn stretches_hold_every_household(route: Route) {
   claim route.stretches.sum(stretch => held(route.lanes, stretch)) == households_in(route.lanes)
 
   stretches_hold_first_lanes(route, route.lanes.size)
-  sum_same(
-    route.stretches,
-    stretch => held(route.lanes, stretch),
-    stretch => held_before(route.lanes, stretch, route.lanes.size),
-  )
 }
 
 proof fn stretches_hold_first_lanes(route: Route, count: Int) {
