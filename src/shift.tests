@@ -110,3 +110,22 @@ test "a collector hears once of each stretch that's taken from them, and of no o
   expect bala_again.take_losses().is_empty()
   expect bala_again.look_for_stretch() == :taken and bala_again.take_losses().is_empty()
 }
+
+test "a rehearsal that's left running credits nothing to a real day of the same name" {
+  var dev = open_day_for_dev(rehearsal: 60)
+  io.remove_tree("day")
+  _ = open_day_for_dev()
+  fresh = day.open("day").load_all()
+
+  is_stopped = {
+    _ = dev.look_for_stretch()
+    dev.report(:begin)
+    dev.report(:done(none))
+    false
+  } catch _ {
+    true
+  }
+
+  expect day.open("day").load_all() == fresh
+  expect is_stopped
+}
