@@ -1,5 +1,6 @@
 import cli
 import error
+import file_watch
 import io
 import system
 import zone
@@ -61,6 +62,26 @@ claim never uses files except [
   day.Day.report_for_duty,
   io.lock,
   io.sync,
+]
+
+// A process opens one day, once, and from then on reaches its files only through what it has open.
+// So it stays with that day, whatever later takes the folder's name. The watch only wakes it.
+claim before day.open(_) { day.open never called }
+claim never uses files except [
+  plan.read,
+  system.time_zone,
+  day.create,
+  day.open,
+  day.Day.watch_routes,
+  file_watch.TreeWatch.next,
+  io.Folder.read,
+  io.Folder.save,
+  io.Folder.sync,
+  io.Folder.open,
+  io.Folder.open_to_write,
+  io.File.lock,
+  Disk.lock,
+  Disk.is_locked,
 ]
 
 fn open_day(folder: Path, plan_folder: Path, options: OpenOptions) {

@@ -3,7 +3,7 @@ import sim
 import tasks
 import unix { Watch }
 import server/scenarios {
-  CommandResult, HostProcess, becomes_true, check_all_or_nothing, read_file, run_command,
+  CommandResult, HostProcess, becomes_true, check_all_or_nothing, main_host, read_file, run_command,
   start_command, wait, write_file,
 }
 
@@ -364,6 +364,43 @@ test "an owner and a helper agree, wherever one of them is paused" with scenario
 
     if operation == 120 { expect second is none }  // So no operation was left out.
     check_credits([(paused, first), (other, second else "")])
+  })
+}
+
+fn rename_folder(from: Path, to: Path) {
+  outcome = main_host().edit_disk(disk => {
+    with Fs = edit disk { Fs.rename(:path(from), :path(to)) }
+  })
+
+  expect outcome is :done
+}
+
+test "a process keeps to one day, whenever another takes the folder's name" with scenarios {
+  set_time_limit(120s)
+  with_day(() => {
+    expect run_command("open tuesday plan").exit_code == 0
+    operation = each(1..=120)
+    (result, swap) = sim.pause_at_file_operation(
+      operation,
+      1m,
+      () => run_command("work day chhaya", input: "begin\ndone 3\n"),
+      _ => {
+        rename_folder("day", "monday")
+        rename_folder("tuesday", "day")
+      },
+    )
+
+    if operation == 120 { expect swap is none }  // So no operation was left out.
+    if swap is none { return }
+
+    // A watch can't be set up on a folder that moves meanwhile, and she's warned of that.
+    expect result.exit_code == 0
+    expect result.stderr.lines().all(line => line.contains("only when you next type"))
+
+    // All of her work is in the day that she opened, and the other is as new.
+    records = [squeezed_lines("record day"), squeezed_lines("record monday")]
+    expect records.any(lines => lines[4..] == ["(all) 0 0 0 0 45"])
+    expect records.any(lines => lines[3] == "chhaya 3 0 3 2 40")
   })
 }
 
