@@ -50,6 +50,10 @@
   household or an unloading.
 - `open` never replaces a folder. A day is real or a rehearsal for good, and a rehearsal's clock runs
   from `open`. A rehearsing process reads no input, and ends once nothing is worth taking.
+- A process stays with the day that it started on, even if another takes the folder's name. If the
+  folder is renamed, it carries on there. If it's removed, the process ends with 1.
+- A day's folder may be reached through a link, but no link inside it is followed. A link in a plan
+  can't lead out of the plan.
 - Times are in the machine's zone, or the one in TZ.
-- Where the kernel has no inotify instance left, a process warns, and its collector hears of a
-  split when they next type.
+- Where the kernel has no inotify instance left, or the day's folder is renamed, a process warns,
+  and its collector hears of a split when they next type.

@@ -20,7 +20,8 @@ data Settings { opened: Moment, crew: List<Text>, rehearsal: Speed? = none }
 
 Settings is Json { is_saved = true }
 
-pub type Day { folder: Path, settings: Settings }
+// The folder is held open, since `path` may come to name another day while a process runs.
+pub type Day { folder: io.Folder, path: Path, settings: Settings }
 
 // The folder appears whole or not at all, and never in place of one that exists.
 pub fn create(folder: Path, opened: Moment, routes: Map<Text, Route>, rehearsal: Speed?) {
@@ -38,28 +39,32 @@ pub fn create(folder: Path, opened: Moment, routes: Map<Text, Route>, rehearsal:
   }
 }
 
-fn read_saved<T: Json + Owned>(path: Path) -> T {
-  saved = io.read(path)
-  json.decode_saved<T>(saved) catch e { fail error.other("{path.display()} is damaged: {e}") }
+fn read_saved<T: Json + Owned>(folder: io.Folder, file: Str) -> T {
+  saved = folder.read(file)
+  json.decode_saved<T>(saved) catch e { fail error.other("{folder.name_of(file)} is damaged: {e}") }
 }
 
-pub fn open(folder: Path) -> Day {
-  Day { folder, settings: read_saved<Settings>("{folder}/day.json") }
+pub fn open(path: Path) -> Day {
+  folder = io.Folder.open_to_edit(path)
+  settings = read_saved<Settings>(folder, "day.json")
+  Day { folder, path, settings }
 }
 
 pub fn Day.crew(self) -> [Text] { @settings.crew }
 
-fn Day.route_file(self, name: Str) -> Path { "{@folder}/routes/{name}.json" }
+fn route_file(name: Str) -> Text { "routes/{name}.json" }
 
-fn Day.lock_file(self, name: Str) -> Path { "{@folder}/locks/{name}.route" }
+fn lock_file(name: Str) -> Text { "locks/{name}.route" }
 
 // Needs no lock, since a save replaces the whole file in one step.
 pub fn Day.load(self, name: Str) -> Route {
   claim if succeeds {
-    any read_saved<Route>(path) returned saved { path == @route_file(name) and saved == result }
+    any read_saved<Route>(folder, file) returned saved {
+      folder == @folder and file == route_file(name) and saved == result
+    }
   }
 
-  read_saved<Route>(@route_file(name))
+  read_saved<Route>(@folder, route_file(name))
 }
 
 pub fn Day.load_all(self) -> Map<Text, Route> {
@@ -95,13 +100,22 @@ pub fn Day.change<E>(
   change: fn(edit Route) fails E | StillLocked | io.Error | error.Error,
 ) -> Route {
   // The route is read only once its own lock is held, with everyone else kept out.
-  claim io.lock.calls.size <= 1
-  claim before io.lock(path, _, is_shared) { path == @lock_file(name) and not is_shared }
-  claim before Day.load(today, loaded) { today == self and loaded == name and io.lock returned _ }
+  claim io.Folder.open_to_write.calls.size <= 1 and io.File.lock.calls.size <= 1
+  claim before io.Folder.open_to_write(folder, file) {
+    folder == @folder and file == lock_file(name)
+  }
+
+  claim before io.File.lock(file, _, is_shared) {
+    io.Folder.open_to_write returned (file) and not is_shared
+  }
+
+  claim before Day.load(today, loaded) {
+    today == self and loaded == name and io.File.lock returned _
+  }
 
   // It's saved once, to the same route. A save borrows the lock, so that's still held.
-  claim before Day.save(today, saved, _, _) {
-    today == self and saved == name and Day.save never called
+  claim before Day.save(today, saved, _, held) {
+    today == self and saved == name and io.File.lock(held) returned _ and Day.save never called
   }
 
   // The caller is told of no change that wasn't saved.
@@ -109,9 +123,8 @@ pub fn Day.change<E>(
     last Day.load returned was and (result == was or Day.save(changed: result) returned _)
   }
 
-  lock = io.lock(@lock_file(name), wait) catch io.Error { reason: :busy, .. } {
-    fail StillLocked {}
-  }
+  lock = @folder.open_to_write(lock_file(name), durable: false)
+  lock.lock(wait) catch io.Error { reason: :busy, .. } { fail StillLocked {} }
 
   was = @load(name)
   var changed = copy was
@@ -120,22 +133,22 @@ pub fn Day.change<E>(
   changed
 }
 
-fn Day.save(self, name: Str, changed: Route, _held: io.Lock) {
-  claim never uses files except [io.save]
-  claim before io.save(path, saved, is_durable) {
-    path == @route_file(name) and json.spells(saved, changed) and is_durable
+fn Day.save(self, name: Str, changed: Route, _held: io.File) {
+  claim never uses files except [io.Folder.save]
+  claim before io.Folder.save(folder, file, saved, _, is_durable) {
+    folder == @folder and file == route_file(name) and json.spells(saved, changed) and is_durable
   }
 
-  claim if succeeds { io.save returned _ }
+  claim if succeeds { io.Folder.save returned _ }
 
-  io.save(@route_file(name), json.encode(changed))
+  @folder.save(route_file(name), json.encode(changed))
 }
 
 // A process may be paused or die in a save, between the rename and the sync. Others can then read a
 // route that a power cut would take back, until this is called.
-pub fn Day.sync_routes(self) { io.sync("{@folder}/routes") }
+pub fn Day.sync_routes(self) { @folder.sync("routes") }
 
-pub fn Day.watch_routes(self) -> TreeWatch { file_watch.watch_tree("{@folder}/routes", []) }
+pub fn Day.watch_routes(self) -> TreeWatch { file_watch.watch_tree("{@path}/routes", []) }
 
 // Whether something that `watch_routes` reported may have changed this route.
 pub fn touches(change: unix.Change, name: Str) -> Bool {
@@ -149,7 +162,7 @@ pub type Duty { file: io.File }
 pub fn Day.report_for_duty(self, name: Str) -> Duty {
   if not @settings.crew.has(name) { fail error.other("{name} isn't in the day's crew") }
 
-  file = io.open_to_write("{@folder}/locks/{name}.duty", durable: false)
+  file = @folder.open_to_write("locks/{name}.duty", durable: false)
   match Disk.lock(file.handle, 0, 1, :exclusive) {
     :done => {}
     :failed(:busy) => fail error.other("{name} is already on duty in another process")
@@ -162,7 +175,7 @@ pub fn Day.report_for_duty(self, name: Str) -> Duty {
 }
 
 fn Day.is_on_duty(self, name: Str) -> Bool {
-  file = io.open("{@folder}/locks/{name}.duty")
+  file = @folder.open("locks/{name}.duty")
   match Disk.is_locked(file.handle, 0, 1) {
     :locked => true
     :unlocked => false

@@ -52,21 +52,25 @@ claim before day.Day.save(_, _, _, _) { day.Day.save never failed }
 // Each of these two claims whose stretch it changes, and how.
 claim never uses day.Day.change except [shift.Shift.report, shift.Shift.settle]
 
-// So the lock that a save borrows can only be the one that its own change took.
-claim never uses io.lock except [day.Day.change]
+// A file is opened to write only so that it can be locked.
+claim never uses io.Folder.open_to_write except [day.Day.change, day.Day.report_for_duty]
+claim never uses io.File.lock except [day.Day.change]
 
 claim never uses files except [
   files.read,
   day.create,
   day.Day.save,
   day.Day.report_for_duty,
-  io.lock,
-  io.sync,
+  io.Folder.open_to_edit,
+  io.Folder.open_to_write,
+  io.File.lock,
+  io.Folder.sync,
 ]
 
 // A process opens one day, once, and from then on reaches its files only through what it has open.
 // So it stays with that day, whatever later takes the folder's name. The watch only wakes it.
 claim before day.open(_) { day.open never called }
+
 claim never uses files except [
   plan.read,
   system.time_zone,
