@@ -246,6 +246,27 @@ test "a helper with a full cart is told to empty it" with scenarios {
   })
 }
 
+test "a helper whose line is refused isn't given a stretch for it" with scenarios {
+  with_day(() => {
+    // Chhaya is too far away to help anyone who's at work.
+    saved = read_file("day/routes/chhaya.json") else panic("the day is open")
+    write_file("day/routes/chhaya.json", saved.replace(`"x":180`, `"x":9000`))
+    asha = on_duty("asha")
+    _ = on_duty("bala")
+    chhaya = on_duty("chhaya")
+    asha.signal(:kill)
+    _ = asha.wait_for_exit(1s)
+
+    chhaya.type_text(each("cart 140\n", "cart 9O\n", "qiut\n", "done\n"))
+    wait(1s)
+    expect chhaya.stdout().contains("No: ") and not chhaya.stdout().contains("Took ")
+    expect credit("chhaya") == "0 0 0 0 0"
+
+    chhaya.type_text("look\n")
+    expect becomes_true(1s, () => chhaya.stdout().contains("Took 4 lanes"))
+  })
+}
+
 test "a killed owner is covered for, but keeps the lane that they began" with scenarios {
   with_day(() => {
     _ = on_duty("bala")
