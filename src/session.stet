@@ -53,6 +53,9 @@ fn guide(edit mine: Shift) {
 
 // Returns false if the collector is leaving.
 fn answer(edit mine: Shift, line: [u8]) -> Bool {
+  // A line that's refused changes nothing.
+  claim if parse returned none or Shift.report failed Refusal(_) { day.Day.save never called }
+
   match parse(line) {
     some(:report(report)) => mine.report(report) catch Refusal(why) { say("No: {why.message}.") }
     some(:look) => {}

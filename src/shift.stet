@@ -108,7 +108,8 @@ pub fn Shift.report(edit self, report: Report) {
 
   // It saves once at most, and doesn't hide a save that failed.
   claim before Day.save(_, _, _, _) { Day.save never called }
-  claim if succeeds or fails route.Refusal { Day.save never failed }
+  claim if succeeds { Day.save never failed }
+  claim if fails route.Refusal { Day.save never called }
 
   @route = @day.change(@route_name, forever, (edit locked) => {
     check_holder(locked, @index, @name)
