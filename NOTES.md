@@ -29,8 +29,8 @@
 - The boundary goes where the pair would finish earliest. On a tie, the helper takes less.
 - A helper walks the stretch in the route's order, and others may take from it in turn.
 - Whatever is served in a taken stretch counts as "for others", even lanes of one's own taken back.
-- A search happens only when a process starts or its collector types, so that nobody who has walked
-  away is given work.
+- A search happens only when a process starts or its collector types a line that's accepted, so that
+  nobody who has walked away is given work.
 - Walks follow the x and y axes. Someone who's overdue is expected to end that walk or lane now.
 - A finished lane adds its whole expected load to the cart, up to full, even if the cart was emptied
   partway or some were out. It stays there until `empty` or `cart`.

@@ -51,16 +51,29 @@ fn guide(edit mine: Shift) {
   say(wording.position(mine.route, mine.stretch()))
 }
 
+// There's no search, since the line may have been meant to say that the cart is full, or to quit.
+fn refuse(edit mine: Shift, reason: Str) {
+  say("No: {reason}.")
+  _ = tell_losses(edit mine)
+  say(wording.position(mine.route, mine.stretch()))
+}
+
 // Returns false if the collector is leaving.
 fn answer(edit mine: Shift, line: [u8]) -> Bool {
   // A line that's refused changes nothing.
   claim if parse returned none or Shift.report failed Refusal(_) { day.Day.save never called }
 
   match parse(line) {
-    some(:report(report)) => mine.report(report) catch Refusal(why) { say("No: {why.message}.") }
+    some(:report(report)) => mine.report(report) catch Refusal(why) {
+      refuse(edit mine, why.message)
+      return true
+    }
     some(:look) => {}
     some(:quit) => return false
-    none => say("No: {usage}.")
+    none => {
+      refuse(edit mine, usage)
+      return true
+    }
   }
 
   guide(edit mine)
