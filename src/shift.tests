@@ -1,8 +1,10 @@
 import io
+import json
 import system { FakeDisk }
 import tasks
 import unix { FakeProcess }
 import ./samples { collector, east, lane }
+import ./ward
 
 with Fs, Disk, FileInfo, FileControl = FakeDisk.new(), Process = FakeProcess.new()
 
@@ -69,6 +71,51 @@ test "a helper who's locked out of every route is told so, and takes nothing" {
   _locks = (io.lock("day/locks/asha.route"), io.lock("day/locks/bala.route"))
   expect dev.look_for_stretch() == :locked_out
   expect unfinished_stretches("dev") == 0
+}
+
+// Asha and Bala are absent. Chhaya and Dev, who have no lanes, stand at the start of Asha's.
+fn open_day_for_rivals(ashas: [ward.Lane], balas: [ward.Lane], chhayas_cart: ward.CartSize) {
+  now = Clock.now()
+  routes: Map<Text, Route> = Map.of_pairs([
+    ("asha", Route.new(collector("asha"), east(0), ashas, now)),
+    ("bala", Route.new(collector("bala"), east(0), balas, now)),
+    ("chhaya", Route.new(collector("chhaya", chhayas_cart), east(0), [], now)),
+    ("dev", Route.new(collector("dev"), east(0), [], now)),
+  ])
+  day.create("day", now, routes, none)
+}
+
+// Dev looks for a stretch, and while he waits for its lock, Chhaya takes one from Asha.
+fn look_and_be_beaten(edit dev: Shift) -> Search {
+  chhaya = start(day.open("day"), "chhaya")
+  lock = io.open_to_write("day/locks/asha.route")
+  lock.lock()
+  (outcome, _) = tasks.all(
+    () => dev.look_for_stretch(),
+    () => {
+      _ = tasks.sleep(1s)
+      var ashas = chhaya.day.load("asha")
+      expect ashas.split(chhaya.stretch().worker, chhaya.day.situation(ashas)) is not none
+      io.save("day/routes/asha.json", json.encode(ashas))
+      lock.unlock()
+    },
+  )
+
+  outcome
+}
+
+test "a helper who's beaten to one absent owner goes to the next" {
+  open_day_for_rivals([lane(0), lane(60)], [lane(500)], 100)
+  var dev = start(day.open("day"), "dev")
+  expect look_and_be_beaten(edit dev) == :taken
+  expect dev.stretch().handover?.from == "bala"
+}
+
+test "a helper who's beaten to the one lane that fits is told to empty their cart" {
+  open_day_for_rivals([lane(0, kg: 60), lane(0, kg: 30)], [], 30)
+  var dev = start(day.open("day"), "dev")
+  dev.report(:cart(70))
+  expect look_and_be_beaten(edit dev) == :needs_room
 }
 
 test "a helper isn't told that nothing is left when a route can't be read" {
