@@ -388,6 +388,66 @@ test "an owner and a helper agree, wherever one of them is paused" with scenario
   })
 }
 
+type Digit = Int where 0 <= it <= 9
+type FewLanes = List<(Digit, Digit)> where 1 <= it.size <= 3  // Each one's place and load.
+type Operation = Int where 1 <= it <= 80
+
+fn write_route(name: Str, lanes: [(Digit, Digit)]) {
+  var text = "lane,households,kg,x,y\n"
+  for at, (x, kg) in lanes { text.add("{name}{at},10,{kg * 10},{x * 60},0\n") }
+  write_file("plan/routes/{name}.csv", text)
+}
+
+// The first line that Dev is told on this day, which is what his search found.
+fn devs_search(folder: Str) -> Text { run_command("work {folder} dev").stdout.lines()[0] }
+
+fn start_and_settle(folder: Str, name: Str) {
+  process = start_command("work {folder} {name}")
+  expect becomes_true(10s, () => process.stdout() != "")
+}
+
+test "a search finds what it would just before someone else's move, or just after" (
+  ashas: FewLanes,
+  balas: FewLanes,
+  chhayas_cart: Digit,
+  is_rival_an_owner: Bool,
+  operation: Operation,
+) with scenarios {
+  set_time_limit(120s)
+  with_plan(() => {
+    write_file(
+      "plan/crew.csv",
+      """
+        name,cart_kg,x,y,metres_per_minute
+        asha,100,{ashas[0].0 * 60},0,60
+        bala,100,{balas[0].0 * 60},0,60
+        chhaya,{chhayas_cart * 10 + 10},0,0,60
+        dev,100,0,0,60
+        """,
+    )
+    write_route("asha", ashas)
+    write_route("bala", balas)
+    write_route("dev", [])
+    for folder in ["before", "after", "during"] {
+      expect run_command("open {folder} plan").exit_code == 0
+    }
+
+    // Either Asha comes on duty after all, or Chhaya looks for a stretch too.
+    rival = if is_rival_an_owner { "asha" } else { "chhaya" }
+    start_and_settle("after", rival)
+    in_turn = [devs_search("before"), devs_search("after")]
+    (found, move) = sim.pause_at_file_operation(
+      operation,
+      1m,
+      () => devs_search("during"),
+      _ => start_and_settle("during", rival),
+    )
+
+    expect in_turn.has(found)
+    if operation == 80 { expect move is none }  // So no operation is left out.
+  })
+}
+
 fn rename_folder(from: Path, to: Path) {
   outcome = main_host().edit_disk(disk => {
     with Fs = edit disk { Fs.rename(:path(from), :path(to)) }
