@@ -25,7 +25,8 @@
 
 ## Other rules
 - A helper goes first to the nearest stretch of an absent owner, and otherwise to the one that
-  brings its pair's finish forward the most. Any gain counts, even a second.
+  brings its pair's finish forward the most. Any gain counts, even a second. If that stretch has
+  changed by the time they hold its lock, they look at the routes again.
 - The boundary goes where the pair would finish earliest. On a tie, the helper takes less.
 - A helper walks the stretch in the route's order, and others may take from it in turn.
 - Whatever is served in a taken stretch counts as "for others", even lanes of one's own taken back.

@@ -146,6 +146,7 @@ pub type Search =
   | nothing
 
 // Looks through the routes without locking them, and then settles with the most promising owner.
+// If that offer has changed meanwhile, it looks through them again.
 pub fn Shift.look_for_stretch(edit self) -> Search {
   // A stretch never grows, so one that's finished in an old copy of the route is still finished.
   require not @stretch().has_work()
@@ -154,13 +155,31 @@ pub fn Shift.look_for_stretch(edit self) -> Search {
   claim before Day.save(_, _, _, _) { Day.save never called }
   claim if succeeds { Day.save never failed }
 
+  var locked_routes = Set<Text>()
+  loop {
+    invariant Day.save never called and not @stretch().has_work()
+
+    (best, otherwise) = @survey(locked_routes)
+    (name, offer) = best else return if locked_routes.is_empty() { otherwise } else { :locked_out }
+    is_taken = @settle(name, offer) catch StillLocked(_) {
+      _ = locked_routes.add(name)
+      false
+    }
+
+    if is_taken { return :taken }
+  }
+}
+
+// The best offer with its route's name, and what to tell the collector if there's none.
+fn Shift.survey(edit self, left_out: Set<Text>) -> ((Text, Offer)?, Search) {
   helper = @stretch().worker
-  var offers = List<(Text, Offer)>(), outcome = Search.nothing
+  var offers = List<(Text, Offer)>(), otherwise = Search.nothing
   for name in @day.crew() {
+    if left_out.has(name) { continue }
     loaded = @day.load(name) catch e {
       Log.line("rounds: passing over a route: {e}")
       @has_met_unreadable_route = true
-      if outcome is :nothing { outcome = :unreadable }
+      if otherwise is :nothing { otherwise = :unreadable }
       continue
     }
 
@@ -168,27 +187,16 @@ pub fn Shift.look_for_stretch(edit self) -> Search {
     if loaded.best_offer(helper, situation) is some(offer) {
       offers.push((name, offer))
     } else if loaded.best_offer(Worker { ..helper, load: 0 }, situation) is not none {
-      outcome = :needs_room
+      otherwise = :needs_room
     }
   }
 
-  offers.sort_by(((_, offer)) => offer.rank())
-  for (name, _) in offers {
-    invariant Day.save never called
-
-    is_taken = @settle(name) catch StillLocked(_) {
-      outcome = :locked_out
-      continue
-    }
-
-    if is_taken { return :taken }
-  }
-
-  outcome
+  (offers.min_by(((_, offer)) => offer.rank()), otherwise)
 }
 
 // The owner or another helper may have got to the lock first, so the boundary is worked out afresh.
-fn Shift.settle(edit self, route_name: Str) -> Bool {
+// If it's no longer the one that was `seen`, this takes nothing, since another route may be better.
+fn Shift.settle(edit self, route_name: Str, seen: Offer) -> Bool {
   proved require not @stretch().has_work()
 
   // A stretch goes only to this collector, with the load and place of their finished one.
@@ -224,7 +232,10 @@ fn Shift.settle(edit self, route_name: Str) -> Bool {
   helper = @stretch().worker
   var is_taken = false
   settled = @day.change(route_name, patience, (edit locked) => {
-    is_taken = locked.split(helper, @day.situation(locked)) is not none
+    var divided = copy locked
+    is_taken =
+      divided.split(helper, @day.situation(locked)) is some(offer) and offer.has_terms_of(seen)
+    if is_taken { locked = divided }
   })
 
   if not is_taken { return false }

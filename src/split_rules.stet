@@ -74,6 +74,7 @@ spec fn is_allowed(
 spec fn is_true_offer(route: Route, offer: Offer, helper: Worker, situation: Situation) -> Bool {
   stretch = route.stretches.get(offer.index) else return false
   is_allowed(route.lanes, stretch, offer.cut, helper, situation)
+    and offer.end == stretch.end
     and offer.is_owner_absent == not situation.on_duty.has(stretch.worker.collector.name)
     and offer.metres_away == ward.metres_between(helper.place, route.lanes[offer.cut].place)
     and offer.seconds_saved

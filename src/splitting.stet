@@ -12,10 +12,11 @@ pub fn Situation.is_absent(self, stretch: Stretch) -> Bool {
   not @on_duty.has(stretch.worker.collector.name)
 }
 
-// The lanes of stretch `index` from `cut` on, which a helper could take.
+// The lanes `cut..end` at the far end of stretch `index`, which a helper could take.
 pub data Offer {
   index: Size,
   cut: Size,
+  end: Size,
   is_owner_absent: Bool,
   metres_away: Int,
   seconds_saved: Int,
@@ -24,6 +25,11 @@ pub data Offer {
 // Lower is better. An absent owner's lanes come first, since nobody else is going to serve them.
 pub fn Offer.rank(self) -> (Bool, Int) {
   if @is_owner_absent { (false, @metres_away) } else { (true, -@seconds_saved) }
+}
+
+// Whether two offers on one route differ only in the time saved, which changes by the second.
+pub fn Offer.has_terms_of(self, other: Offer) -> Bool {
+  Offer { ..self, seconds_saved: other.seconds_saved } == other
 }
 
 // How long the stretch's collector would still need, if it ended at `end`.
@@ -133,6 +139,7 @@ fn Route.offer_in(self, index: Size, helper: Worker, situation: Situation) -> Of
   Offer {
     index,
     cut: best_cut,
+    end: stretch.end,
     is_owner_absent: situation.is_absent(stretch),
     metres_away: ward.metres_between(helper.place, @lanes[best_cut].place),
     seconds_saved: alone - best_seconds,
