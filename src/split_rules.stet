@@ -82,6 +82,18 @@ spec fn is_true_offer(route: Route, offer: Offer, helper: Worker, situation: Sit
         - pair_finish(route.lanes, stretch, offer.cut, helper, situation)
 }
 
+// No allowed cut of the offer's stretch has the pair finish earlier, and one that ties takes more.
+spec fn is_best_cut(route: Route, offer: Offer, helper: Worker, situation: Situation) -> Bool {
+  stretch = route.stretches.get(offer.index) else return false
+  finish = pair_finish(route.lanes, stretch, offer.cut, helper, situation)
+  every cut in 0..route.lanes.size {
+    if is_allowed(route.lanes, stretch, cut, helper, situation) {
+      other = pair_finish(route.lanes, stretch, cut, helper, situation)
+      finish < other or (finish == other and cut <= offer.cut)
+    }
+  }
+}
+
 // An absent owner is never passed over for one who's at work. Among those at work, no split of this
 // stretch would save more time than the offer does.
 spec fn is_no_better(

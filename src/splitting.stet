@@ -148,6 +148,7 @@ fn Route.offer_in(self, index: Size, helper: Worker, situation: Situation) -> Of
 
 pub fn Route.best_offer(self, helper: Worker, situation: Situation) -> Offer? {
   claim if result is some(offer) { is_true_offer(self, offer, helper, situation) }
+  claim if result is some(offer) { is_best_cut(self, offer, helper, situation) }
 
   claim if result is none {
     every stretch in @stretches { not can_split(@lanes, stretch, helper, situation) }
@@ -185,6 +186,19 @@ pub fn Route.split(edit self, helper: Worker, situation: Situation) -> Offer? {
   }
 
   claim if result is some(offer) { is_fair_split_of(old self, self, offer.index, situation) }
+
+  // They get just the lanes of the offer that's returned, and no other split would be better.
+  claim if result is some(offer) {
+    given = @stretches[@stretches.size - 1]
+    given.first == offer.cut
+      and given.end == offer.end
+      and given.handover?.was_owner_absent == offer.is_owner_absent
+      and is_true_offer(old self, offer, helper, situation)
+      and is_best_cut(old self, offer, helper, situation)
+      and every stretch in old @stretches {
+        is_no_better(@lanes, stretch, offer, helper, situation)
+      }
+  }
 
   // The helper sets out now, from where they are, with what's in their cart.
   claim if result is not none {
