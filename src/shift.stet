@@ -101,6 +101,12 @@ pub fn Shift.report(edit self, report: Report) {
       and records(report, was, now, old @index)
   }
 
+  // A lane is begun or finished at the time on the day's clock.
+  claim before Day.save(_, _, now, _) {
+    report is :cart(_)
+      or (last Day.now returned at and now.stretches.get(old @index)?.worker.since == at)
+  }
+
   // A report that's accepted has been recorded.
   claim if succeeds {
     last Day.load returned was and records(report, was, @route, @index)
