@@ -4,19 +4,37 @@
 - **What is an absent owner's estimated finish?** If it were "never", taking part of their route
   could not bring the pair's finish earlier, and nobody could cover a route of more than one
   cartful. So a collector whose process isn't running is estimated to come back in 24 hours. There
-  is no grace period: one who starts late, or is restarting, counts as absent meanwhile.
+  is no grace period: one who starts late, or is restarting, counts as absent meanwhile. They can
+  lose their whole route, and what they take back is credited as "for others". The alternatives are
+  a grace period, and to credit lanes of one's own route as "own".
+- **How long should an overdue collector be trusted?** For as long as their process runs, they're
+  expected to end that walk or lane now. So someone who's stuck, or has left the terminal on, keeps
+  their last lane from an idle helper. The first walk is timed from `open`, so on a day that's
+  opened early it counts as over. The alternative is to treat a long silence as an absence, and to
+  time that walk from going on duty.
+- **Should a helper be asked before they're given a stretch?** They aren't: it comes with their last
+  `done`, or as their process starts, before they can correct their load or quit. It's theirs even
+  if they then say that the cart is full. If they quit, it waits for someone's next search, and its
+  old owner isn't told. The alternative is an offer that they have to accept.
 - **Whose is a lane that was begun by someone who then went home?** It stays theirs, since a begun
-  lane is never taken. The record shows its households as unserved.
+  lane is never taken. The record shows its households as unserved, and nobody else can report it.
 - **May a stretch come from the middle of a route?** No: it always runs to the far end of what the
   owner has left, so both keep a connected walk. So a last lane that fits nobody's cart keeps
-  helpers from the lanes before it.
+  helpers from the lanes before it, and an absent owner's whole route then goes unserved.
+- **Is a cart emptied partway through a lane?** The estimate assumes so, but a rehearsal empties it
+  only between lanes. With a 100 kg cart, three lanes of 60 kg are estimated at one trip and
+  rehearsed with two, and a lane of 350 kg at three and with none. Either could follow the other.
 - **May crew.csv carry other columns, such as a phone number?** No: the plan is refused, since any
   of them could be a misspelt optional column, whose default would then go into every estimate.
+- **Should one collector's trouble hold up another?** It can in two ways. A helper who's suspended
+  while holding a route's lock stops its owner's reports, until they're resumed or killed. And while
+  any route file is damaged, a helper can't restart, even in the middle of a lane on a sound route.
+  The alternatives are a time limit on reports, and starting on any stretch that's found with work.
 
 ## Rules that must always hold
 1. Every unserved household belongs to exactly one collector's route, at all times.
 2. A lane that I have begun is never taken from me.
-3. I am never given a stretch that doesn't fit in my cart.
+3. I am never given a stretch that doesn't fit in my cart, going by its recorded load.
 4. A split happens only if it brings the pair's estimated finish earlier.
 5. A split takes one connected stretch from the far end, and the owner keeps the rest.
 6. Every household served is credited once, to whoever served it, and the credit is never lost.

@@ -1,4 +1,4 @@
-// Plays a collector who takes just as long as estimated, to show how a plan would go.
+// Plays a collector who walks and serves at their estimated pace, to show how a plan would go.
 import error
 import io
 import tasks
