@@ -48,6 +48,8 @@ pub fn Collector.seconds_to_finish(self, start: Place, load: Kilograms, lanes: [
     // The three variables describe the collector just after the lanes that are done.
     invariant seconds == time_on_foot(self, start, lanes[..done])
     invariant here == last_place(start, lanes[..done])
+
+    // No trip has been taken off `kg`. The trips are counted from it at the end.
     invariant kg == load + lanes[..done].sum(each_lane => each_lane.kg)
 
     seconds += @seconds_to_walk(here, lane.place) + @seconds_to_serve(lane)
