@@ -70,6 +70,40 @@ test "whatever fails, a day is opened whole or not at all" with scenarios {
   with_plan(() => check_all_or_nothing("open day plan", reads: ["record day"]))
 }
 
+// Asha's four lanes, with the same note in the rows of A2 and A3.
+fn route_with_notes(first_note: Str, repeated_note: Str) -> Text {
+  """
+    lane,households,kg,x,y,notes
+    A1,10,10,0,0,{first_note}
+    A2,20,10,50,0,{repeated_note}
+    A3,30,10,100,0,{repeated_note}
+    A4,40,10,150,0,
+
+    """
+}
+
+test "a plan whose ditto marks would hide a lane is refused" with scenarios {
+  with_plan(() => {
+    write_file("plan/routes/asha.csv", route_with_notes("dogs", `"`))
+    expect run_command("open day plan") == CommandResult {
+      exit_code: 1,
+      stderr: `rounds: "plan/routes/asha.csv": a quote isn't closed, on line 3 `
+        + "(a cell can't hold a line break)\n",
+    }
+
+    expect run_command("record day").stderr.contains(`"day": no such file or folder`)
+  })
+}
+
+test "a plan may have quoted cells and CRLF line endings" with scenarios {
+  with_plan(() => {
+    quoted = route_with_notes(`"dogs, two"`, "\"\"\"\"")
+    write_file("plan/routes/asha.csv", quoted.replace("\n", "\r\n"))
+    expect run_command("open day plan")
+      == CommandResult { stdout: "Opened a day of 105 households for a crew of 3.\n" }
+  })
+}
+
 test "a route file that leaves a lane to nobody is refused" with scenarios {
   with_day(() => {
     saved = read_file("day/routes/asha.json") else panic("the day is open")
