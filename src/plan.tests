@@ -102,3 +102,62 @@ test "what can't be a mistake is passed over" {
   )
   expect complaint_about(file, text) == "none"
 }
+
+// What people type in a spare column, whether or not it's valid CSV.
+table Note | text: Str   | is_whole_cell: Bool {
+  empty    | ""          | true
+  plain    | "dogs"      | true
+  quoted   | `"a, b"`    | true
+  doubled  | `"5"" gap"` | true
+  ditto    | `"`         | false
+  opening  | `"dogs`     | false
+  closing  | `dogs"`     | false
+}
+
+table Ending | text: Str {
+  lf         | "\n"
+  crlf       | "\r\n"
+  cr         | "\r"
+}
+
+type NotedLines = List<(Note, Ending)> where 1 <= it.size <= 5
+
+test "every lane that's written is in the day, or the plan is refused" (lines: NotedLines) {
+  var text = "", written = List<Text>()
+  for at, (note, ending) in lines {
+    if at > 0 { written.push("A{at}") }
+    text.add(if at == 0 { "lane,households,kg,x,y" } else { "A{at},1,1,0,0" })
+    text.add(",{note.text}{ending.text}")
+  }
+
+  Fs.files["plan/routes/asha.csv"] = copy text.bytes
+  is_sound = lines.all(((note, ending)) => note.is_whole_cell and ending != :cr)
+  routes = read("plan", Moment.epoch()) catch _ {
+    expect not is_sound
+    return
+  }
+
+  expect routes.values()[0].lanes.map(lane => copy lane.name) == written
+  expect is_sound
+}
+
+test "a line break in any cell is refused, with the line where that cell starts" {
+  (file, lines) = each(
+    ("crew.csv", ["name,cart_kg,x,y,,", "asha,100,0,0,,", "", "बाळा,80,0,0,,"]),
+    ("routes/asha.csv", ["lane,households,kg,x,y,notes", "A,1,1,0,0,", "", "B,1,1,0,0,dogs"]),
+  )
+  (broken_line, broken_column, ending) = (each(0, 1, 3), each(0..6), each("\n", "\r\n"))
+  var edited = lines.map(line => line.split(',').map(cell => "{cell}"))
+  edit cell = edited[broken_line][broken_column]
+  cell = "\"{cell}{each(Ending.all).text}\""
+
+  expect complaint_about(file, edited.map(cells => cells.join(",")).join(ending))
+    == "\"plan/{file}\": a quote isn't closed, on line {broken_line + 1} "
+      + "(a cell can't hold a line break)"
+}
+
+test "a ditto mark is blamed on its own line, whatever quotes come later" {
+  later = each(Note.all).text
+  text = "lane,households,kg,x,y,notes\nA,1,1,0,0,\"\nB,1,1,0,0,\nC,1,1,0,0,{later}\n"
+  expect complaint_about("routes/asha.csv", text).contains("a quote isn't closed, on line 2")
+}
