@@ -40,6 +40,7 @@
 6. Every household served is credited once, to whoever served it, and the credit is never lost.
 7. I have unfinished lanes in one stretch at most, over all the routes, and my process follows it.
 8. In the record, served, nobody home and unserved add up to the plan's households.
+9. Every lane written in a plan is in the day, or the plan is refused.
 
 ## Other rules
 - A helper goes first to the nearest stretch of an absent owner, and otherwise to the one that
@@ -65,6 +66,7 @@
   route file, or a route file has no collector. An absent collector stays in the plan.
 - An optional column that's there needs a value in every row. A route's file may have other columns,
   and either file may have empty ones with no heading. Those are passed over.
+- A line break in a cell is an LF or a CR, even a CR on its own. Nothing else ends a line of a plan.
 - A plan's numbers go up to 100,000 households or kg, 10,000 km, 10 km a minute, and a day for a
   household or an unloading.
 - `open` never replaces a folder. A day is real or a rehearsal for good, and a rehearsal's clock runs

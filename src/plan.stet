@@ -42,8 +42,30 @@ data LaneRow { lane: LaneName, households: Households, kg: Kilograms, x: Coordin
 CrewRow is csv.Csv
 LaneRow is csv.Csv
 
+// The line where the first cell with a line break starts. Any other mistake ends the search, and is
+// left for the reader of the whole file to report.
+fn find_line_break_in_cell(text: Str) -> Int? {
+  for index, line in text.lines() {
+    _ = csv.rows(line, ',') catch e {
+      return if e.kind is :unclosed_quote { index + 1 } else { none }
+    }
+
+    if line.has('\r') { return index + 1 }  // It's inside quotes, or the line wouldn't be valid.
+  }
+
+  none
+}
+
 fn read_rows<Row: csv.Csv + Owned>(path: Path) -> List<Row> {
   text = io.read_text(path)
+
+  // CSV allows such a cell, but two stray quotes would then hide the rows between them.
+  if find_line_break_in_cell(text) is some(line) {
+    fail error.other(
+      "{path.display()}: a quote isn't closed, on line {line} (a cell can't hold a line break)"
+    )
+  }
+
   options = csv.RecordOptions {
     allow_missing: ["seconds_per_household", "metres_per_minute", "unload_minutes"],
     trim_cells: true,
