@@ -316,6 +316,66 @@ test "a killed owner is covered for, but keeps the lane that they began" with sc
   })
 }
 
+test "a late starter's own households are their own, even when taken back" with scenarios {
+  with_day(() => {
+    _ = work("bala", "begin\ndone\nbegin\ndone\n")
+    expect work("asha", "begin\ndone 7\n").starts_with("Took 3 lanes, Second to Fourth, from bala.")
+    expect credit("asha") == "7 7 0 3 20"
+    expect credit("bala") == "15 5 10 0 0"
+  })
+}
+
+// A worker as a route file has them, with a 100 kg cart and the default pace.
+fn saved_worker(name: Str, turn: Int, x: Int, load: Int, since: Str) -> Text {
+  """
+    \{"collector":\{"name":"{name}","cart_kg":100,"seconds_per_household":60,
+      "metres_per_minute":50,"unload_minutes":15},
+     "turn":{turn},"place":\{"x":{x},"y":0},"load":{load},"since":"2027-01-04T{since}:00Z"}
+    """
+}
+
+test "a day that's already saved credits lanes taken back as one's own" with scenarios {
+  ashas = """
+    \{"lanes":[
+      \{"name":"A1","households":10,"kg":10,"place":\{"x":0,"y":0}},
+      \{"name":"A2","households":20,"kg":10,"place":\{"x":50,"y":0}},
+      \{"name":"A3","households":30,"kg":10,"place":\{"x":100,"y":0}}],
+     "stretches":[
+      \{"worker":{saved_worker("asha", 0, 0, 0, "07:00")},"first":0,"end":0,
+       "visits":[],"is_serving":false},
+      \{"worker":{saved_worker("bala", 1, 0, 10, "07:15")},"first":0,"end":1,
+       "visits":[\{"households":10,"finished":"2027-01-04T07:15:00Z"}],"is_serving":false,
+       "handover":\{"from":"asha","at":"2027-01-04T07:05:00Z","lane_count":3,
+        "seconds_saved":86400,"was_owner_absent":true}},
+      \{"worker":{saved_worker("asha", 1, 50, 10, "07:50")},"first":1,"end":3,
+       "visits":[\{"households":15,"finished":"2027-01-04T07:50:00Z"}],"is_serving":false,
+       "handover":\{"from":"bala","at":"2027-01-04T07:30:00Z","lane_count":2,
+        "seconds_saved":86400,"was_owner_absent":true}}]}
+    """
+  balas = """
+    \{"lanes":[],"stretches":[\{"worker":{saved_worker("bala", 0, 0, 0, "07:00")},"first":0,"end":0,
+     "visits":[],"is_serving":false}]}
+    """
+  files: [(Str, [u8])] = [
+    ("day/day.json", `{"opened":"2027-01-04T07:00:00Z","crew":["asha","bala"]}`),
+    ("day/routes/asha.json", ashas),
+    ("day/routes/bala.json", balas),
+  ]
+
+  scenarios.run(main, autostart: false, files: files, () => {
+    expect run_command("record day").stdout == """
+      collector  served  own  for others  nobody home  unserved
+      asha           15   15           0            5        30
+      bala           10    0          10            0         0
+      (all)          25   15          10            5        30
+
+      07:05  bala took 3 lanes, A1 to A3, from asha, who was off duty.
+      07:30  asha took 2 lanes, A2 to A3, from bala, who was off duty.
+
+      """
+  })
+}
+
 test "of two absent owners, the nearer is helped first" with scenarios {
   with_day(() => {
     expect work("chhaya", "").starts_with("Took 1 lane, Market, from bala.")
