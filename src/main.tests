@@ -727,7 +727,6 @@ data ModelLane {
   holder: Who,
   state: LaneState = :waiting,
   served: Int = 0,
-  was_taken: Bool = false,
 }
 
 data Model { lanes: List<ModelLane>, loads: [Int; 3] = [0; 3] }
@@ -785,13 +784,13 @@ fn Model.follow_splits(edit self, who: Who, told: Str) {
     expect taken.all(lane => lane.state == :waiting)
     expect @unfinished(owner).last_items(count) == taken
     expect @loads[Int(who)] + taken.sum(lane => lane.kg) <= 100
-    for edit lane in @lanes[first..first + count] { (lane.holder, lane.was_taken) = (who, true) }
+    for edit lane in @lanes[first..first + count] { lane.holder = who }
   }
 }
 
 fn model_credit(lanes: [ModelLane]) -> Text {
   served = lanes.sum(lane => lane.served)
-  for_others = lanes.filter(lane => lane.was_taken).sum(lane => lane.served)
+  for_others = lanes.filter(lane => lane.holder != lane.route).sum(lane => lane.served)
   called_at = lanes.filter(lane => lane.state == :done).sum(lane => lane.households)
   unserved = lanes.sum(lane => lane.households) - called_at
   "{served} {served - for_others} {for_others} {called_at - served} {unserved}"

@@ -68,6 +68,12 @@ pub fn of(routes: Map<Text, Route>) -> Tally {
     }
   }
 
+  // A collector's "own" is all that they served on the route of their name, and nothing else.
+  spec is_as_planned = every name, route in routes { is_planned_for(route, name) }
+  claim if is_as_planned {
+    every name, route in routes { cell(result, name, :own) == served_by(route, name) }
+  }
+
   claim rows_add_up(result)
 
   var tally = Tally.new(routes.keys())
@@ -81,6 +87,13 @@ pub fn of(routes: Map<Text, Route>) -> Tally {
       }
     }
 
+    invariant if is_as_planned {
+      every name, planned in routes {
+        cell(tally, name, :own) == if _rest.has(name) { 0 } else { served_by(planned, name) }
+      }
+    }
+
+    proof only_the_planned_collector_has_own(route)
     tally.add(route)
   }
 

@@ -47,13 +47,29 @@ spec fn share(route: Route, stretches: [Stretch], name: Str, column: Column) -> 
   })
 }
 
+// A new day gives each route's first stretch to the collector that it's named for, and no save
+// changes whose a stretch is.
+spec fn is_planned_for(route: Route, name: Str) -> Bool {
+  route.stretches.first()?.worker.collector.name == name
+}
+
+// All that this collector has served on this route, in whichever stretches.
+spec fn served_by(route: Route, name: Str) -> Int {
+  route.stretches.sum(stretch => if stretch.worker.collector.name == name {
+    stretch.visits.sum(visit => visit.households)
+  } else {
+    0
+  })
+}
+
 spec fn due(route: Route, stretch: Stretch, column: Column) -> Int {
   next = stretch.first + stretch.visits.size
   if not (next <= stretch.end <= route.lanes.size) { return 0 }
   served = stretch.visits.sum(visit => visit.households)
+  is_own = is_planned_for(route, stretch.worker.collector.name)
   match column {
-    :own => if stretch.handover is none { served } else { 0 }
-    :for_others => if stretch.handover is none { 0 } else { served }
+    :own => if is_own { served } else { 0 }
+    :for_others => if is_own { 0 } else { served }
     :nobody_home => households_in(route.lanes[stretch.first..next]) - served
     :unserved => households_in(route.lanes[next..stretch.end])
   }
@@ -63,6 +79,13 @@ spec fn due(route: Route, stretch: Stretch, column: Column) -> Int {
 pub proof fn nothing_due_is_negative(route: Route, index: Size) {
   require index < route.stretches.size
   claim every column: Column { due(route, route.stretches[index], column) >= 0 }
+}
+
+proof fn only_the_planned_collector_has_own(route: Route) {
+  claim every name: Text {
+    share(route, route.stretches, name, :own)
+      == if is_planned_for(route, name) { served_by(route, name) } else { 0 }
+  }
 }
 
 // The households of the first `count` lanes that are in this stretch.
