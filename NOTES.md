@@ -5,8 +5,7 @@
   could not bring the pair's finish earlier, and nobody could cover a route of more than one
   cartful. So a collector whose process isn't running is estimated to come back in 24 hours. There
   is no grace period: one who starts late, or is restarting, counts as absent meanwhile. They can
-  lose their whole route, and what they take back is credited as "for others". The alternatives are
-  a grace period, and to credit lanes of one's own route as "own".
+  lose their whole route. The alternative is a grace period.
 - **How long should an overdue collector be trusted?** For as long as their process runs, they're
   expected to end that walk or lane now. So someone who's stuck, or has left the terminal on, keeps
   their last lane from an idle helper. The first walk is timed from `open`, so on a day that's
@@ -41,6 +40,7 @@
 7. I have unfinished lanes in one stretch at most, over all the routes, and my process follows it.
 8. In the record, served, nobody home and unserved add up to the plan's households.
 9. Every lane written in a plan is in the day, or the plan is refused.
+10. Households of my own route are never credited to me as "for others", nor anyone else's as "own".
 
 ## Other rules
 - A helper goes first to the nearest stretch of an absent owner, and otherwise to the one that
@@ -48,7 +48,7 @@
   changed by the time they hold its lock, they look at the routes again.
 - The boundary goes where the pair would finish earliest. On a tie, the helper takes less.
 - A helper walks the stretch in the route's order, and others may take from it in turn.
-- Whatever is served in a taken stretch counts as "for others", even lanes of one's own taken back.
+- One's own route is the one that the plan gave, so its lanes count as "own" even when taken back.
 - A search happens only when a process starts or its collector types a line that's accepted, so that
   nobody who has walked away is given work.
 - Walks follow the x and y axes. Someone who's overdue is expected to end that walk or lane now.

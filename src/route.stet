@@ -26,7 +26,7 @@ pub data Stretch {
   end: Size,
   visits: List<Visit> = [],
   is_serving: Bool = false,
-  handover: Handover? = none,  // None for the route's own collector.
+  handover: Handover? = none,  // None for the stretch that the plan gave.
 }
 
 // How a stretch came to its collector. The size is what was taken, before any later split.
@@ -122,6 +122,9 @@ pub fn Route.new(owner: Collector, start: Place, take lanes: List<Lane>, now: Mo
   stretch = Stretch { worker, first: 0, end: lanes.size }
   Route { lanes, stretches: [stretch] }
 }
+
+// The collector that the plan gave this route to, whoever holds its lanes now.
+pub fn Route.planned_collector(self) -> read Collector { @stretches[0].worker.collector }
 
 // The lane that the stretch's collector is in, or else the one to go to.
 pub fn Route.next_lane(self, stretch: Stretch) -> read Lane? {

@@ -15,7 +15,8 @@ fn Credit.add(edit self, route: Route, stretch: Stretch) {
   }
 
   served = stretch.visits.sum(visit => visit.households)
-  if stretch.handover is none { @own += served } else { @for_others += served }
+  is_own = stretch.worker.collector.name == route.planned_collector().name
+  if is_own { @own += served } else { @for_others += served }
 
   next = stretch.first_unfinished()
   @nobody_home += route.lanes[stretch.first..next].sum(lane => lane.households) - served
