@@ -391,6 +391,48 @@ test "a damaged route doesn't stop work on the others" with scenarios {
   })
 }
 
+test "a helper restarts in their lane, whichever other route is damaged" with scenarios {
+  with_day(() => {
+    expect work("bala", "begin\ndone\nbegin\n")
+      .contains("Took 4 lanes, First to Fourth, from asha.")
+    write_file("day/routes/{each("bala", "chhaya")}.json", "junk\n")
+    expect work("bala", "done\n") == """
+      Serving: First (10 households, 10 kg). 4 lanes left, cart 30/100 kg.
+      Next: Second (10 households, 10 kg), 60 m away. 3 lanes left, cart 40/100 kg.
+
+      """
+
+    // Asha has lost her lanes, and may have others in the damaged route.
+    refused = run_command(each("work day asha", "status day", "record day", "lanes day"))
+    expect refused.exit_code == 1 and refused.stdout == "" and refused.stderr.contains("is damaged")
+  })
+}
+
+test "a helper who restarts hears of a damaged route when a search meets it" with scenarios {
+  with_day(() => {
+    _ = work("chhaya", "begin\n")
+    chhayas = read_file("day/routes/chhaya.json") else panic("the day is open")
+    write_file("day/routes/chhaya.json", "junk\n")
+    result = run_command("work day chhaya", input: "done\n")
+    expect result.stdout.starts_with("Serving: Market") and result.stdout.contains("Took 4 lanes")
+    expect result.exit_code == 1 and result.stderr.starts_with("rounds: passing over a route")
+
+    write_file("day/routes/chhaya.json", chhayas)
+    expect work("chhaya", "").starts_with("Next: First")
+    expect credit("chhaya") == "5 0 5 0 40"
+  })
+}
+
+test "a helper whose own route file was replaced carries on in the true one" with scenarios {
+  with_day(() => {
+    _ = work("bala", "begin\ndone\nbegin\n")
+    ashas = read_file("day/routes/asha.json") else panic("the day is open")
+    write_file("day/routes/bala.json", ashas)
+    expect work("bala", "done\n").contains("Next: Second")
+    expect read_file("day/routes/bala.json") == ashas
+  })
+}
+
 test "a route file whose handover names lanes that it lacks is refused" with scenarios {
   with_day(() => {
     _ = work("bala", "begin\ndone\n")
