@@ -870,7 +870,8 @@ fn Model.check_reports(self, is_on_duty: [Bool]) {
   }
 }
 
-fn play(steps: [(Who, Action)]) {
+// Opens a day, plays these steps, and sends everyone home.
+fn play(steps: [(Who, Action)]) -> Model {
   write_file("plan/routes/asha.csv", long_route.replace(",10,10,", ",10,35,"))
   expect run_command("open day plan").exit_code == 0
   var model = Model.new(), processes: List<HostProcess?> = [none, none, none]
@@ -910,25 +911,72 @@ fn play(steps: [(Who, Action)]) {
 
     model.check_reports(processes.map(each_process => each_process is not none))
   }
+
+  for process in processes {
+    running = process else continue
+    running.signal(:kill)
+    _ = running.wait_for_exit(1s)
+  }
+
+  model
 }
 
 test "the reports agree with a plain model, whatever the crew does" (steps: Steps) with scenarios {
   set_time_limit(120s)
-  with_plan(() => play(steps))
+  with_plan(() => { _ = play(steps) })
 }
 
 test "a new process carries on with the latest of several stretches" with scenarios {
   // Chhaya's second stretch is in a file that's read before her first.
-  with_plan(() => play([
-    (:chhaya, :serve_lane),
-    (:chhaya, :go_home),
-    (:chhaya, :serve_lane),
-    (:chhaya, :serve_lane),
-    (:chhaya, :go_home),
-    (:chhaya, :look),
-    (:chhaya, :cart(30)),
-    (:chhaya, :go_home),
-    (:chhaya, :begin),
-    (:chhaya, :done(7)),
-  ]))
+  with_plan(() => {
+    _ = play([
+      (:chhaya, :serve_lane),
+      (:chhaya, :go_home),
+      (:chhaya, :serve_lane),
+      (:chhaya, :serve_lane),
+      (:chhaya, :go_home),
+      (:chhaya, :look),
+      (:chhaya, :cart(30)),
+      (:chhaya, :go_home),
+      (:chhaya, :begin),
+      (:chhaya, :done(7)),
+    ])
+  })
+}
+
+// Starts a collector's process while these routes are damaged, and then mends them.
+fn start_with_damage(who: Who, damaged: [Who]) -> CommandResult {
+  files = damaged.map(route => "day/routes/{route.name}.json")
+  saved = files.map(file => read_file(file) else panic("the day is open"))
+  for file in files { write_file(file, "junk\n") }
+  result = run_command("work day {who.name}")
+  for at, file in files { write_file(file, saved[at]) }
+  result
+}
+
+test "whichever routes are damaged, a collector starts just if their lanes can be read" (
+  steps: Steps,
+) with scenarios {
+  set_time_limit(120s)
+  with_plan(() => {
+    model = play(steps)
+    for who in Who.all {
+      next = model.unfinished(who).first()
+      for bits in 1..8 {
+        damaged = Who.all.filter(route => (bits >> Int(route)) & 1 == 1)
+        result = start_with_damage(who, damaged)
+        if next is some(lane) and not damaged.has(lane.route) {
+          expect result == CommandResult { stdout: work(who.name, "") }
+          expect result.stdout.contains(": {lane.name} (")
+        } else {
+          blamed = if damaged.has(who) { who } else { damaged[0] }
+          expect result.exit_code == 1 and result.stdout == ""
+          expect result.stderr.starts_with("rounds: \"day/routes/{blamed.name}.json\" is damaged")
+        }
+      }
+    }
+
+    // None of those starts has given anyone a second stretch.
+    model.check_reports([false; 3])
+  })
 }
