@@ -25,10 +25,9 @@
   rehearsed with two, and a lane of 350 kg at three and with none. Either could follow the other.
 - **May crew.csv carry other columns, such as a phone number?** No: the plan is refused, since any
   of them could be a misspelt optional column, whose default would then go into every estimate.
-- **Should one collector's trouble hold up another?** It can in two ways. A helper who's suspended
-  while holding a route's lock stops its owner's reports, until they're resumed or killed. And while
-  any route file is damaged, a helper can't restart, even in the middle of a lane on a sound route.
-  The alternatives are a time limit on reports, and starting on any stretch that's found with work.
+- **Should one collector's trouble hold up another?** A helper who's suspended while holding a
+  route's lock stops its owner's reports, until they're resumed or killed. The alternative is a time
+  limit on reports.
 
 ## Rules that must always hold
 1. Every unserved household belongs to exactly one collector's route, at all times.
@@ -37,7 +36,8 @@
 4. A split happens only if it brings the pair's estimated finish earlier.
 5. A split takes one connected stretch from the far end, and the owner keeps the rest.
 6. Every household served is credited once, to whoever served it, and the credit is never lost.
-7. I have unfinished lanes in one stretch at most, over all the routes, and my process follows it.
+7. However I restart, I have unfinished lanes in one stretch at most, over all the routes, and my
+   process follows it.
 8. In the record, served, nobody home and unserved add up to the plan's households.
 9. Every lane written in a plan is in the day, or the plan is refused.
 10. Households of my own route are never credited to me as "for others", nor anyone else's as "own".
@@ -61,7 +61,10 @@
 - A collector has one process at a time. It waits for its own route's lock for as long as it takes,
   as when the holder is suspended. A helper waits 2 seconds, and then tries another route.
 - A search passes over a route that can't be read, warns, and exits with 1 at the end. The reports
-  fail instead, and so does starting a process once that collector's own lanes are finished.
+  fail instead.
+- A collector with unfinished lanes in a route that can be read starts there, with no warning,
+  whichever other routes can't be read, even their own. With no such lanes, `work` fails if any route
+  can't be read. At a start, their own file counts as unreadable if it holds someone else's route.
 - A plan is refused if a collector or a lane's name appears twice (ignoring case), a collector has no
   route file, or a route file has no collector. An absent collector stays in the plan.
 - An optional column that's there needs a value in every row. A route's file may have other columns,
