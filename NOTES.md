@@ -1,33 +1,7 @@
 # Notes
 
 ## Open questions about the spec
-- **What is an absent owner's estimated finish?** If it were "never", taking part of their route
-  could not bring the pair's finish earlier, and nobody could cover a route of more than one
-  cartful. So a collector whose process isn't running is estimated to come back in 24 hours. There
-  is no grace period: one who starts late, or is restarting, counts as absent meanwhile. They can
-  lose their whole route. The alternative is a grace period.
-- **How long should an overdue collector be trusted?** For as long as their process runs, they're
-  expected to end that walk or lane now. So someone who's stuck, or has left the terminal on, keeps
-  their last lane from an idle helper. The first walk is timed from `open`, so on a day that's
-  opened early it counts as over. The alternative is to treat a long silence as an absence, and to
-  time that walk from going on duty.
-- **Should a helper be asked before they're given a stretch?** They aren't: it comes with their last
-  `done`, or as their process starts, before they can correct their load or quit. It's theirs even
-  if they then say that the cart is full. If they quit, it waits for someone's next search, and its
-  old owner isn't told. The alternative is an offer that they have to accept.
-- **Whose is a lane that was begun by someone who then went home?** It stays theirs, since a begun
-  lane is never taken. The record shows its households as unserved, and nobody else can report it.
-- **May a stretch come from the middle of a route?** No: it always runs to the far end of what the
-  owner has left, so both keep a connected walk. So a last lane that fits nobody's cart keeps
-  helpers from the lanes before it, and an absent owner's whole route then goes unserved.
-- **Is a cart emptied partway through a lane?** The estimate assumes so, but a rehearsal empties it
-  only between lanes. With a 100 kg cart, three lanes of 60 kg are estimated at one trip and
-  rehearsed with two, and a lane of 350 kg at three and with none. Either could follow the other.
-- **May crew.csv carry other columns, such as a phone number?** No: the plan is refused, since any
-  of them could be a misspelt optional column, whose default would then go into every estimate.
-- **Should one collector's trouble hold up another?** A helper who's suspended while holding a
-  route's lock stops its owner's reports, until they're resumed or killed. The alternative is a time
-  limit on reports.
+None.
 
 ## Rules that must always hold
 1. Every unserved household belongs to exactly one collector's route, at all times.
@@ -43,6 +17,11 @@
 10. Households of my own route are never credited to me as "for others", nor anyone else's as "own".
 
 ## Other rules
+- A collector whose process isn't running is absent, with no grace period, and is estimated to come
+  back in 24 hours. So one who starts late, or is restarting, can lose their whole route.
+- A stretch is given without asking, with a helper's last `done` or as their process starts. It's
+  theirs even if they then say that the cart is full. If they quit, it waits for someone's search.
+- A begun lane stays with whoever began it, even if they go home. Nobody else can report it.
 - A helper goes first to the nearest stretch of an absent owner, and otherwise to the one that
   brings its pair's finish forward the most. Any gain counts, even a second. If that stretch has
   changed by the time they hold its lock, they look at the routes again.
@@ -51,7 +30,10 @@
 - One's own route is the one that the plan gave, so its lanes count as "own" even when taken back.
 - A search happens only when a process starts or its collector types a line that's accepted, so that
   nobody who has walked away is given work.
-- Walks follow the x and y axes. Someone who's overdue is expected to end that walk or lane now.
+- Walks follow the x and y axes. The first is timed from `open`. Someone who's overdue is expected
+  to end that walk or lane now, for as long as their process runs.
+- The estimate has a cart emptied whenever it overflows, even partway through a lane. A rehearsal
+  empties it only between lanes, so the two can count trips differently.
 - A finished lane adds its whole expected load to the cart, up to full, even if the cart was emptied
   partway or some were out. It stays there until `empty` or `cart`.
 - Households where nobody was home stay against the collector who called, uncredited, and aren't
@@ -72,6 +54,8 @@
 - A line break in a cell is an LF or a CR, even a CR on its own. Nothing else ends a line of a plan.
 - A plan's numbers go up to 100,000 households or kg, 10,000 km, 10 km a minute, and a day for a
   household or an unloading.
+- Once a day is open, `open` warns of each lane that's heavier than every other collector's empty
+  cart, in the order of the crew and then of the route. A crew of one gets no warning.
 - `open` never replaces a folder. A day is real or a rehearsal for good, and a rehearsal's clock runs
   from `open`. A rehearsing process reads no input, and ends once nothing is worth taking.
 - A process stays with the day that it started on, even if another takes the folder's name. If the
