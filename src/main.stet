@@ -13,6 +13,7 @@ import ./session
 import ./shift
 import ./status
 import ./turns
+import ./wording
 
 // Lets waste collectors who finish early take a stretch of a neighbor's round.
 type Command =
@@ -97,6 +98,10 @@ fn open_day(folder: Path, plan_folder: Path, options: OpenOptions) {
   Console.print(
     "Opened a day of {households.with_noun("household", "households")} for a crew of {routes.size}."
   )
+
+  for lane in plan.lanes_too_heavy_to_take(routes) {
+    io.print_error("rounds: {wording.too_heavy(lane)}")
+  }
 }
 
 fn go_on_duty(take today: day.Day, name: Str) {

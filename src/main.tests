@@ -104,6 +104,42 @@ test "a plan may have quoted cells and CRLF line endings" with scenarios {
   })
 }
 
+fn warning_of(lane: Str) -> Text {
+  "rounds: {lane} fits no other collector's cart, so nobody can take it or the lanes before it\n"
+}
+
+test "the planner is warned of each lane that no other cart can hold" with scenarios {
+  with_plan(() => {
+    write_file("plan/crew.csv", "name,cart_kg,x,y\nbala,100,0,0\nasha,150,0,0\nchhaya,20,0,0")
+    write_file(
+      "plan/routes/asha.csv",
+      "lane,households,kg,x,y\nA1,10,101,0,0\nA2,20,100,50,0\nA3,30,110,100,0",
+    )
+    write_file(
+      "plan/routes/bala.csv",
+      "lane,households,kg,x,y\nB1,40,150,0,50\n\"पेठ, north\",0,1500,0,0",
+    )
+    expect run_command("open day plan") == CommandResult {
+      stdout: "Opened a day of 100 households for a crew of 3.\n",
+      stderr: warning_of("पेठ, north (1500 kg)")
+        + warning_of("A1 (101 kg)")
+        + warning_of("A3 (110 kg)"),
+    }
+  })
+}
+
+test "there's no warning of a heavy lane unless the day opens" with scenarios {
+  with_day(() => {
+    write_file("plan/routes/asha.csv", long_route.replace(",10,10,", ",10,110,"))
+    expect run_command("open day plan").stderr
+      == "rounds: can't open the day: \"day\": it already exists\n"
+
+    write_file("plan/routes/dev.csv", short_route)
+    expect run_command("open tuesday plan").stderr
+      == "rounds: the route dev.csv belongs to nobody in crew.csv\n"
+  })
+}
+
 test "a route file that leaves a lane to nobody is refused" with scenarios {
   with_day(() => {
     saved = read_file("day/routes/asha.json") else panic("the day is open")

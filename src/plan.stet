@@ -128,3 +128,18 @@ pub fn read(folder: Path, now: Moment) -> Map<Text, Route> {
 
   routes
 }
+
+// The lanes that are heavier than every other collector's empty cart, in the order of the crew and
+// then of the route. A crew of one has none, since there's nobody to help anyway.
+pub fn lanes_too_heavy_to_take(routes: Map<Text, Route>) -> List<Lane> {
+  carts = routes.values().map(planned => planned.planned_collector().cart_kg).sorted().reversed()
+  [largest, second, ..] = carts else return []
+
+  var heavy = List<Lane>()
+  for _, planned in routes {
+    largest_other = if planned.planned_collector().cart_kg == largest { second } else { largest }
+    heavy.append(planned.lanes.filter(lane => lane.kg > largest_other))
+  }
+
+  heavy
+}

@@ -1,4 +1,6 @@
 import system { FakeDisk }
+import ./route { Situation }
+import ./samples { collector, east }
 
 const lane_header = "lane,households,kg,x,y\n"
 
@@ -160,4 +162,62 @@ test "a ditto mark is blamed on its own line, whatever quotes come later" {
   later = each(Note.all).text
   text = "lane,households,kg,x,y,notes\nA,1,1,0,0,\"\nB,1,1,0,0,\nC,1,1,0,0,{later}\n"
   expect complaint_about("routes/asha.csv", text).contains("a quote isn't closed, on line 2")
+}
+
+// There are few weights, so that carts tie and lanes just fill them.
+type Weight = Int where 1 <= it <= 5
+type Crew = List<(Weight, List<Weight>)> where it.size <= 4  // Each one's cart and lanes.
+
+fn routes_of(crew: Crew) -> Map<Text, Route> {
+  var routes = Map<Text, Route>()
+  for number, (cart_kg, loads) in crew {
+    lanes = List.filled_by(loads.size, at => Lane {
+      name: "{number}-{at}",
+      households: 1,
+      kg: loads[at],
+      place: east(0),
+    })
+
+    routes["{number}"] = Route.new(collector("{number}", cart_kg), east(0), lanes, Moment.epoch())
+  }
+
+  routes
+}
+
+test "a lane is too heavy just if there are other carts, and it fits none" (crew: Crew) {
+  var expected = List<Text>()
+  for number, (_, loads) in crew {
+    var others = copy crew
+    _ = others.remove(number)
+    for at, kg in loads {
+      if not others.is_empty() and others.all(((cart_kg, _)) => kg > cart_kg) {
+        expected.push("{number}-{at}")
+      }
+    }
+  }
+
+  expect lanes_too_heavy_to_take(routes_of(crew)).map(lane => copy lane.name) == expected
+}
+
+test "helpers can take all of an absent owner's lanes after the last too heavy one" (crew: Crew) {
+  routes = routes_of(crew)
+  if routes.size < 2 { return }
+  heavy = lanes_too_heavy_to_take(routes)
+  for name, planned in routes {
+    helpers = routes.filter_map((other, theirs) => if other == name {
+      none
+    } else {
+      copy theirs.stretches[0].worker
+    })
+
+    everyone_else = Situation {
+      now: Moment.epoch(),
+      on_duty: Set.of(routes.keys().filter(other => other != name)),
+    }
+
+    var divided = copy planned
+    while helpers.any(helper => divided.split(helper, everyone_else) is not none) {}
+    expect divided.stretches[0].end
+      == (planned.lanes.find_last_where(lane => heavy.has(lane)) else -1) + 1
+  }
 }

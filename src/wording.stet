@@ -1,7 +1,7 @@
 // The sentences that collectors and supervisors read.
 import ./route { Handover, Route, Stretch }
 import ./shift { Search }
-import ./ward
+import ./ward { Lane }
 
 // Where the collector stands, and what to do next.
 pub fn position(current: Route, stretch: Stretch) -> Text {
@@ -38,6 +38,11 @@ pub fn split(current: Route, taken: Stretch) -> Text {
   }
 
   "{taken.worker.collector.name} took {taken_lanes(current, taken)}, from {handover.from}, {gain}."
+}
+
+pub fn too_heavy(lane: Lane) -> Text {
+  "{lane.name} ({lane.kg} kg) fits no other collector's cart, "
+    + "so nobody can take it or the lanes before it"
 }
 
 pub fn minutes(seconds: Int) -> Text { "{seconds.ceil_div(60)} min" }

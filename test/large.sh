@@ -26,3 +26,9 @@ printf 'begin\ndone\n' | "$PROGRAM" work day heavy | grep 'cart 1/1 kg'
 [ "$("$PROGRAM" status day | wc -l)" = 3504 ]
 "$PROGRAM" record day | grep -x '(all)  *100001  *100000  *1  *0  *100959999'
 [ "$("$PROGRAM" lanes day | wc -l)" = 63501 ]
+
+# The heavy lanes just filled the helper's cart. With a smaller one, each of them is warned of.
+sed -i 's/^helper,100000,/helper,99999,/' plan/crew.csv
+"$PROGRAM" open tuesday plan 2> warnings
+[ "$(grep -c "^rounds: heavy-.* fits no other collector's cart" warnings)" = 1000 ]
+[ "$(wc -l < warnings)" = 1000 ]
