@@ -30,8 +30,8 @@ None.
 - One's own route is the one that the plan gave, so its lanes count as "own" even when taken back.
 - A search happens only when a process starts or its collector types a line that's accepted, so that
   nobody who has walked away is given work.
-- Walks follow the x and y axes. The first is timed from `open`. Someone who's overdue is expected
-  to end that walk or lane now, for as long as their process runs.
+- Walks follow the x and y axes, and a collector's first is timed from `open`. Someone who's overdue
+  is expected to end that walk or lane now, for as long as their process runs.
 - The estimate has a cart emptied whenever it overflows, even partway through a lane. A rehearsal
   empties it only between lanes, so the two can count trips differently.
 - A finished lane adds its whole expected load to the cart, up to full, even if the cart was emptied
@@ -45,8 +45,8 @@ None.
 - A search passes over a route that can't be read, warns, and exits with 1 at the end. The reports
   fail instead.
 - A collector with unfinished lanes in a route that can be read starts there, with no warning,
-  whichever other routes can't be read, even their own. With no such lanes, `work` fails if any route
-  can't be read. At a start, their own file counts as unreadable if it holds someone else's route.
+  whichever other routes can't be read, even their own. With no such lanes, `work` fails if any
+  route can't be read. Their own file counts as unreadable here if it holds someone else's route.
 - A plan is refused if a collector or a lane's name appears twice (ignoring case), a collector has no
   route file, or a route file has no collector. An absent collector stays in the plan.
 - An optional column that's there needs a value in every row. A route's file may have other columns,
