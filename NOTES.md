@@ -1,13 +1,16 @@
 # Notes
 
 ## Open questions about the spec
-None.
+- Should "Empty it, and there's a stretch to take" allow for what the owners do during the
+  unloading? For now it doesn't, since that would change answers where no shift has an end. The
+  `unload_minutes` come off the helper's own shift, and the owners are taken as they are now.
 
 ## Rules that must always hold
 1. Every unserved household belongs to exactly one collector's route, at all times.
 2. A lane that I have begun is never taken from me.
 3. I am never given a stretch that doesn't fit in my cart, going by its recorded load.
-4. A split happens only if it brings the pair's estimated finish earlier.
+4. A split happens only if it brings the pair's estimated finish earlier. That estimate is 24 hours
+   later for a holder who's absent or has late lanes.
 5. A split takes one connected stretch from the far end, and the owner keeps the rest.
 6. Every household served is credited once, to whoever served it, and the credit is never lost.
 7. However I restart, I have unfinished lanes in one stretch at most, over all the routes, and my
@@ -15,6 +18,9 @@ None.
 8. In the record, served, nobody home and unserved add up to the plan's households.
 9. Every lane written in a plan is in the day, or the plan is refused.
 10. Households of my own route are never credited to me as "for others", nor anyone else's as "own".
+11. I am never given a stretch that I'm estimated to finish after my shift ends.
+12. The end that I last gave is the one that counts, however I restart and whichever route I'm on.
+13. The end of a shift never takes a begun lane from me, or stops me from reporting it.
 
 ## Other rules
 - A collector whose process isn't running is absent, with no grace period, and is estimated to come
@@ -22,10 +28,16 @@ None.
 - A stretch is given without asking, with a helper's last `done` or as their process starts. It's
   theirs even if they then say that the cart is full. If they quit, it waits for someone's search.
 - A begun lane stays with whoever began it, even if they go home. Nobody else can report it.
-- A helper goes first to the nearest stretch of an absent owner, and otherwise to the one that
-  brings its pair's finish forward the most. Any gain counts, even a second. If that stretch has
-  changed by the time they hold its lock, they look at the routes again.
-- The boundary goes where the pair would finish earliest. On a tie, the helper takes less.
+- A helper goes first to the nearest stretch of an owner who's absent or has late lanes, and
+  otherwise to the one that brings its pair's finish forward the most. Any gain counts, even a
+  second. If that stretch has changed by the time they hold its lock, they look at the routes again.
+- Of the boundaries that the helper's cart and shift allow, it goes where the pair would finish
+  earliest. On a tie, the helper takes less.
+- Estimates are in whole seconds, so a finish that's less than a second after the end of a shift is
+  exactly at the end, and in time. `stay 21` allows a stretch of 21 minutes.
+- Lanes can become late just because time passes. Their holder sees that in their next line.
+- "Nothing worth taking fits in your shift" is said only if every route could be read, and none
+  stayed locked.
 - A helper walks the stretch in the route's order, and others may take from it in turn.
 - One's own route is the one that the plan gave, so its lanes count as "own" even when taken back.
 - A search happens only when a process starts or its collector types a line that's accepted, so that
@@ -57,7 +69,10 @@ None.
 - Once a day is open, `open` warns of each lane that's heavier than every other collector's empty
   cart, in the order of the crew and then of the route. A crew of one gets no warning.
 - `open` never replaces a folder. A day is real or a rehearsal for good, and a rehearsal's clock runs
-  from `open`. A rehearsing process reads no input, and ends once nothing is worth taking.
+  from `open`. A rehearsing process reads no input, and ends once nothing is worth taking, or
+  nothing fits in its shift.
+- A rehearsing collector finishes a begun lane. They go home if the next one is late, either before
+  they unload or walk to it, or as they reach it.
 - A process stays with the day that it started on, even if another takes the folder's name. If the
   folder is renamed, it carries on there. If it's removed, the process ends with 1.
 - A day's folder may be reached through a link, but no link inside it is followed. A link in a plan
