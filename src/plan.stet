@@ -8,8 +8,8 @@ import unicode
 import ./route { Route }
 import ./turns
 import ./ward {
-  CartSize, Collector, Coordinate, Households, Kilograms, Lane, Place, ServingTime, UnloadingTime,
-  WalkingSpeed,
+  CartSize, Collector, Coordinate, Households, Kilograms, Lane, Place, ServingTime, ShiftMinutes,
+  UnloadingTime, WalkingSpeed,
 }
 
 // It becomes part of a file's name, and is typed on a command line.
@@ -34,12 +34,17 @@ data CrewRow {
   seconds_per_household: ServingTime = 60,
   metres_per_minute: WalkingSpeed = 50,
   unload_minutes: UnloadingTime = 15,
+  shift_minutes: ShiftMinutes?,
   other_columns: format.Flat<Map<Text, Text>>,
 }
+
+// CrewRow can't tell a blank cell from a missing column, so this is read too, to refuse a blank.
+data FilledShiftCell { shift_minutes: ShiftMinutes = 0 }
 
 data LaneRow { lane: LaneName, households: Households, kg: Kilograms, x: Coordinate, y: Coordinate }
 
 CrewRow is csv.Csv
+FilledShiftCell is csv.Csv
 LaneRow is csv.Csv
 
 // The line where the first cell with a line break starts. Any other mistake ends the search, and is
@@ -67,7 +72,9 @@ fn read_rows<Row: csv.Csv + Owned>(path: Path) -> List<Row> {
   }
 
   options = csv.RecordOptions {
-    allow_missing: ["seconds_per_household", "metres_per_minute", "unload_minutes"],
+    allow_missing: [
+      "seconds_per_household", "metres_per_minute", "unload_minutes", "shift_minutes",
+    ],
     trim_cells: true,
   }
 
@@ -88,6 +95,7 @@ fn read_crew(path: Path) -> List<CrewRow> {
     )
   }
 
+  _ = read_rows<FilledShiftCell>(path)
   rows
 }
 
@@ -114,7 +122,8 @@ pub fn read(folder: Path, now: Moment) -> Map<Text, Route> {
     }
 
     owner = Collector { name, cart_kg, seconds_per_household, metres_per_minute, unload_minutes }
-    routes[name] = Route.new(owner, Place { x, y }, lanes, now)
+    shift_end = row.shift_minutes.map(minutes => now + minutes * 1m)
+    routes[name] = Route.new(owner, Place { x, y }, lanes, now, shift_end)
   }
 
   // The households of a route that was passed over would belong to nobody.

@@ -81,15 +81,43 @@ test "each optional column is used, wherever it stands" {
   }
 }
 
+fn shift_ends(opened: Moment) -> List<Moment?> {
+  read("plan", opened).values().map(planned => planned.stretches[0].worker.shift_end)
+}
+
+test "a shift is counted from the opening, and has no end without the column" {
+  opened = Moment.epoch() + 7h
+  expect shift_ends(opened) == [none, none]
+  Fs.files["plan/crew.csv"] =
+    copy "name,cart_kg,x,y,shift_minutes\nasha,100,0,0,1440\n,,,,\nबाळा,80,0,0,0\n".bytes
+  expect shift_ends(opened) == [opened + 24h, opened]
+}
+
+test "a shift that's out of range, or blank for one collector, is refused" {
+  (cell, reason) = each(
+    ("1441", "must be 0 to 1440"),
+    ("-1", "must be 0 to 1440"),
+    (" ", "is empty, but must be a whole number"),
+  )
+  crew = "name,cart_kg,x,y,shift_minutes\nasha,100,0,0,600\nबाळा,80,0,0,{cell}\n"
+  expect complaint_about("crew.csv", crew)
+    == "\"plan/crew.csv\": shift_minutes: {reason}, on line 3"
+}
+
 test "a misspelt optional column is refused" {
   column = each("unload_minute", "Unload_Minutes", "meters_per_minute", "seconds per household", "")
   expect complaint_about("crew.csv", "name,cart_kg,x,y,{column}\nasha,100,0,0,5\nबाळा,80,0,0,\n")
     == "\"plan/crew.csv\": the column \"{column}\" isn't one of name, cart_kg, x, y, "
-      + "seconds_per_household, metres_per_minute, unload_minutes"
+      + "seconds_per_household, metres_per_minute, unload_minutes, shift_minutes"
 }
 
 test "an optional column can't be given twice, or left blank for someone" {
-  (columns, cells) = each(("unload_minutes, unload_minutes", "5,6"), ("unload_minutes", ""))
+  (columns, cells) = each(
+    ("unload_minutes, unload_minutes", "5,6"),
+    ("unload_minutes", ""),
+    ("shift_minutes, shift_minutes", "5,6"),
+    ("shift_minutes", ""),
+  )
   crew = "name,cart_kg,x,y,{columns}\nasha,100,0,0,{cells}\nबाळा,80,0,0,{cells}\n"
   expect complaint_about("crew.csv", crew).starts_with(`"plan/crew.csv": `)
 }

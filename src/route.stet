@@ -14,6 +14,7 @@ pub data Worker {
   place: Place,
   load: Kilograms,
   since: Moment,  // When they began the lane that they're in, or set out for the next.
+  shift_end: Moment? = none,
 }
 
 // A finished lane. `households` leaves out those where nobody was home.
@@ -109,16 +110,22 @@ pub table Refusal | message: Str {
   overloaded      | "your cart doesn't hold that much"
 }
 
-pub fn Route.new(owner: Collector, start: Place, take lanes: List<Lane>, now: Moment) -> Route {
+pub fn Route.new(
+  owner: Collector,
+  start: Place,
+  take lanes: List<Lane>,
+  now: Moment,
+  shift_end: Moment? = none,
+) -> Route {
   // The owner holds every lane, and sets out with an empty cart.
   claim result.lanes == old lanes and result.stretches.size == 1
   claim result.stretches[0] == Stretch {
-    worker: Worker { collector: owner, turn: 0, place: start, load: 0, since: now },
+    worker: Worker { collector: owner, turn: 0, place: start, load: 0, since: now, shift_end },
     first: 0,
     end: result.lanes.size,
   }
 
-  worker = Worker { collector: owner, turn: 0, place: start, load: 0, since: now }
+  worker = Worker { collector: owner, turn: 0, place: start, load: 0, since: now, shift_end }
   stretch = Stretch { worker, first: 0, end: lanes.size }
   Route { lanes, stretches: [stretch] }
 }

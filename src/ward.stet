@@ -8,6 +8,7 @@ pub type CartSize = Kilograms where it >= 1
 pub type ServingTime = Int where 1 <= it <= 86_400
 pub type WalkingSpeed = Int where 1 <= it <= 10_000
 pub type UnloadingTime = Int where 0 <= it <= 1440
+pub type ShiftMinutes = Int where 0 <= it <= 1440
 
 // Metres east and north of any point that the whole ward agrees on.
 pub data Place { x: Coordinate, y: Coordinate }
