@@ -1016,3 +1016,60 @@ test "whichever routes are damaged, a collector starts just if their lanes can b
     model.check_reports([false; 3])
   })
 }
+
+// Asha has three lanes, of 10, 20 and 30 minutes and a minute apart. Bala has none.
+fn with_shifts(balas_row: Str, scene: fn()) {
+  with_plan(() => {
+    write_file(
+      "plan/crew.csv",
+      "name,cart_kg,x,y,shift_minutes\nasha,100,0,0,600\n{balas_row}\nchhaya,100,0,0,600\n",
+    )
+    write_file(
+      "plan/routes/asha.csv",
+      "lane,households,kg,x,y\nA1,10,10,0,0\nA2,20,10,50,0\nA3,30,10,100,0\n",
+    )
+    write_file("plan/routes/bala.csv", "lane,households,kg,x,y\n")
+    expect run_command("open day plan")
+      == CommandResult { stdout: "Opened a day of 60 households for a crew of 3.\n" }
+    scene()
+  })
+}
+
+test "a plan with a shift of more than a day is refused" with scenarios {
+  with_plan(() => {
+    write_file(
+      "plan/crew.csv",
+      "name,cart_kg,x,y,shift_minutes\nasha,100,0,0,600\nbala,100,0,0,1441",
+    )
+    expect run_command("open day plan") == CommandResult {
+      exit_code: 1,
+      stderr: "rounds: \"plan/crew.csv\": shift_minutes: must be 0 to 1440, on line 3\n",
+    }
+  })
+}
+
+test "a helper is given what's left of their shift, counted from the opening" with scenarios {
+  with_shifts("bala,100,0,0,62", () => {
+    (waited, told) = each(
+      (0m, "Took 3 lanes, A1 to A3, from asha."),
+      (1m, "Took 2 lanes, A2 to A3, from asha."),
+      (30m, "Took 1 lane, A3, from asha."),
+      (31m, "Nothing worth taking fits in your shift."),
+    )
+    wait(waited)
+    expect work("bala", "").lines()[0] == told
+  })
+}
+
+test "a helper takes another owner's stretch if the nearest doesn't fit their shift"
+    with scenarios {
+  with_plan(() => {
+    write_file(
+      "plan/crew.csv",
+      "name,cart_kg,x,y,shift_minutes\nasha,100,0,0,600\nbala,100,0,0,600\nchhaya,100,180,0,9",
+    )
+    write_file("plan/routes/asha.csv", "lane,households,kg,x,y\nNear,10,10,180,0")
+    expect run_command("open day plan").exit_code == 0
+    expect work("chhaya", "").starts_with("Took 1 lane, Market, from bala.")
+  })
+}

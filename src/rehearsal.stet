@@ -56,7 +56,7 @@ pub fn run(edit mine: Shift) {
     match outcome {
       :taken | :locked_out => {}
       :needs_room => unload(edit mine)
-      :nothing | :unreadable => return
+      :nothing | :needs_time | :unreadable => return
     }
   }
 }

@@ -86,6 +86,24 @@ test "a fuller cart means a shorter stretch, and then none" {
   expect four_lanes().best_offer(helper_at(120, 91), everyone()) is none
 }
 
+fn helper_until(shift_end: Moment) -> Worker { Worker { ..helper_at(180), shift_end } }
+
+test "a shorter shift means a shorter stretch, and then none" {
+  // The last two lanes take the helper 22 minutes, and the last one 10.
+  situation = each(everyone(), nobody())
+  for (left, cut) in [(22m, 2), (22m - 999ms, 2), (22m - 1s, 3), (10m, 3)] {
+    expect four_lanes().best_offer(helper_until(dawn + left), situation)?.cut == cut
+  }
+
+  for left in [10m - 1s, 0s, -9000h] {
+    expect four_lanes().best_offer(helper_until(dawn + left), situation) is none
+  }
+}
+
+test "a helper's time is counted from the search, and not from their last report" {
+  expect four_lanes().best_offer(helper_until(dawn + 22m), everyone(dawn + 12m))?.cut == 3
+}
+
 test "an absent owner loses all that fits, but not a begun lane" {
   var route = four_lanes()
   expect route.best_offer(helper_at(9000), nobody())?.cut == 0
@@ -119,7 +137,8 @@ test "an empty route has nothing to offer" {
 // A plain model of the search, which loads the cart a kilogram at a time and tries every cut.
 type Small = Int where 0 <= it <= 9
 data SmallLane { x: Small, y: Small, households: Small, kg: Small }
-data SmallWorker { x: Small, cart: Small, load: Small, pace: Small }
+type SmallShift = Int where 0 <= it <= 120  // In tens of seconds, as all the model's times are.
+data SmallWorker { x: Small, cart: Small, load: Small, pace: Small, shift: SmallShift? }
 
 fn SmallLane.lane(self) -> Lane {
   Lane { name: "", households: @households, kg: @kg, place: Place { x: @x * 50, y: @y * 50 } }
@@ -127,7 +146,8 @@ fn SmallLane.lane(self) -> Lane {
 
 fn SmallWorker.worker(self, name: Str) -> Worker {
   person = Collector { ..collector(name, @cart * 4 + 9), seconds_per_household: 30 + @pace * 10 }
-  Worker { collector: person, turn: 0, place: east(@x * 50), load: @load, since: dawn }
+  shift_end = @shift.map(tens => dawn + tens * 10s)
+  Worker { collector: person, turn: 0, place: east(@x * 50), load: @load, since: dawn, shift_end }
 }
 
 fn model_seconds(worker: Worker, lanes: [Lane]) -> Int {
@@ -143,6 +163,10 @@ fn model_seconds(worker: Worker, lanes: [Lane]) -> Int {
   }
 
   seconds
+}
+
+fn model_overruns(worker: Worker, lanes: [Lane]) -> Bool {
+  worker.shift_end is some(end) and dawn + model_seconds(worker, lanes) * 1s > end
 }
 
 test "the boundary is where a plain model puts it" (
@@ -166,6 +190,7 @@ test "the boundary is where a plain model puts it" (
   var choices = List<(Int, Int)>()
   for cut in reverse first_free..=lanes.size {
     if lanes[cut..].sum(stop => stop.kg) + helper.load > helper.collector.cart_kg { continue }
+    if model_overruns(helper, lanes[cut..]) { continue }
     owner_seconds = model_seconds(owner, lanes[..cut])
       + if is_absent and cut > 0 { 86_400 } else { 0 }
     choices.push((max(owner_seconds, model_seconds(helper, lanes[cut..])), lanes.size - cut))

@@ -195,7 +195,8 @@ pub fn Shift.take_losses(edit self) -> List<Stretch> {
 
 pub type Search =
   | taken
-  | needs_room  // There would be a stretch to take if the cart were empty.
+  | needs_room  // There would be a stretch to take once the cart was emptied.
+  | needs_time  // There would be one if the cart were empty and the shift had no end.
   | locked_out  // There may be one, but its route stayed locked.
   | unreadable  // There may be one in a route that couldn't be read.
   | nothing
@@ -234,15 +235,18 @@ fn Shift.survey(edit self, left_out: Set<Text>) -> ((Text, Offer)?, Search) {
     loaded = @day.load(name) catch e {
       Log.line("rounds: passing over a route: {e}")
       @has_met_unreadable_route = true
-      if otherwise is :nothing { otherwise = :unreadable }
+      if otherwise is :nothing | :needs_time { otherwise = :unreadable }
       continue
     }
 
     situation = @day.situation(loaded)
     if loaded.best_offer(helper, situation) is some(offer) {
       offers.push((name, offer))
-    } else if loaded.best_offer(Worker { ..helper, load: 0 }, situation) is not none {
+    } else if loaded.best_offer(helper.unloaded(), situation) is not none {
       otherwise = :needs_room
+    } else if otherwise is :nothing and helper.shift_end is not none {
+      unhindered = Worker { ..helper, load: 0, shift_end: none }
+      if loaded.best_offer(unhindered, situation) is not none { otherwise = :needs_time }
     }
   }
 
@@ -254,7 +258,7 @@ fn Shift.survey(edit self, left_out: Set<Text>) -> ((Text, Offer)?, Search) {
 fn Shift.settle(edit self, route_name: Str, seen: Offer) -> Bool {
   proved require not @stretch().has_work()
 
-  // A stretch goes only to this collector, with the load and place of their finished one.
+  // A stretch goes only to this collector, with the load, place and shift of their finished one.
   claim before Day.save(_, _, now, _) {
     last Day.load returned was
       and now.stretches.size == was.stretches.size + 1

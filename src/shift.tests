@@ -49,12 +49,12 @@ test "a power cut can't give back a lost stretch to someone who has taken anothe
 }
 
 // Dev has no lanes. Of the two absent owners, Asha's lane is the further from him.
-fn open_day_for_dev(rehearsal: day.Speed? = none) -> Shift {
+fn open_day_for_dev(rehearsal: day.Speed? = none, shift: Duration? = none) -> Shift {
   now = Clock.now()
   routes: Map<Text, Route> = Map.of_pairs([
     ("asha", Route.new(collector("asha"), east(0), [lane(900)], now)),
     ("bala", Route.new(collector("bala"), east(0), [lane(100)], now)),
-    ("dev", Route.new(collector("dev"), east(0), [], now)),
+    ("dev", Route.new(collector("dev"), east(0), [], now, shift.map(length => now + length))),
   ])
   day.create("day", now, routes, rehearsal)
   start(day.open("day"), "dev")
@@ -124,6 +124,36 @@ test "a helper isn't told that nothing is left when a route can't be read" {
   var dev = open_day_for_dev()
   for name in ["asha", "bala"] { Fs.files["day/routes/{name}.json"] = [] }
   expect dev.look_for_stretch() == :unreadable and dev.has_met_unreadable_route
+}
+
+test "a helper is told to empty their cart only if there would still be time" {
+  // Bala's lane would take Dev 700 seconds, after 600 to unload.
+  (shift, outcome) =
+    each((1300s, Search.needs_room), (1299s, Search.needs_time), (0s, Search.needs_time))
+  var dev = open_day_for_dev(shift: shift)
+  dev.report(:cart(100))
+  expect dev.look_for_stretch() == outcome
+}
+
+test "a short shift isn't blamed while some route can't be read" {
+  var dev = open_day_for_dev(shift: 5m)
+  Fs.files["day/routes/{each("asha", "bala")}.json"] = []
+  expect dev.look_for_stretch() == :unreadable
+}
+
+test "a helper takes nothing if their shift runs short while they wait for the lock" {
+  var dev = open_day_for_dev(shift: 700s)
+  lock = io.open_to_write("day/locks/bala.route")
+  lock.lock()
+  (outcome, _) = tasks.all(
+    () => dev.look_for_stretch(),
+    () => {
+      _ = tasks.sleep(1.5s)
+      lock.unlock()
+    },
+  )
+
+  expect outcome == :needs_time and unfinished_stretches("dev") == 0
 }
 
 test "a rehearsal's clock runs faster from when the day was opened" {

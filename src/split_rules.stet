@@ -36,6 +36,7 @@ spec fn is_fair_split_of(was: Route, now: Route, index: Int, situation: Situatio
     and taken.visits.is_empty()
     and not taken.is_serving
     and fits(lanes, taken.worker)
+    and fits_shift(lanes, taken.worker, situation.now)
     // Each of the two is expected to finish before the owner would have done alone.
     and together < alone
     // The record of the split is true.
@@ -46,17 +47,19 @@ spec fn is_fair_split_of(was: Route, now: Route, index: Int, situation: Situatio
     and handover.was_owner_absent == not situation.on_duty.has(handover.from)
 }
 
-// The route's last stretch starts from the helper's place and load, and is their next turn.
+// The route's last stretch has the helper's place, load and end of shift, and is their next turn.
 pub spec fn carries_over(helper: Worker, now: Route) -> Bool {
   stretch = now.stretches.last() else return false
   taken = stretch.worker
   taken.collector == helper.collector
     and taken.place == helper.place
     and taken.load == helper.load
+    and taken.shift_end == helper.shift_end
     and taken.turn == helper.turn + 1
 }
 
-// The lanes are unbegun, they fit in the helper's cart, and the pair would finish earlier.
+// The lanes are unbegun, they fit in the helper's cart and shift, and the pair would finish
+// earlier.
 spec fn is_allowed(
   lanes: [Lane],
   stretch: Stretch,
@@ -66,6 +69,7 @@ spec fn is_allowed(
 ) -> Bool {
   stretch.first_unbegun() <= cut < stretch.end <= lanes.size
     and fits(lanes[cut..stretch.end], helper)
+    and fits_shift(lanes[cut..stretch.end], helper, situation.now)
     and pair_finish(lanes, stretch, cut, helper, situation)
       < owner_finish(lanes, stretch, stretch.end, situation)
 }
@@ -119,6 +123,16 @@ spec fn can_split(lanes: [Lane], stretch: Stretch, helper: Worker, situation: Si
 
 spec fn fits(lanes: [Lane], helper: Worker) -> Bool {
   helper.load + lanes.sum(lane => lane.kg) <= helper.collector.cart_kg
+}
+
+spec fn fits_shift(lanes: [Lane], helper: Worker, now: Moment) -> Bool {
+  is_in_shift(helper, now.micros(), helper_finish(lanes, helper))
+}
+
+// The shift has no end, or the work isn't a whole second over it.
+spec fn is_in_shift(worker: Worker, start_micros: Int, seconds: Int) -> Bool {
+  end = worker.shift_end else return true
+  start_micros + seconds * 1_000_000 - end.micros() < 1_000_000
 }
 
 spec fn pair_finish(

@@ -32,6 +32,21 @@ pub fn Offer.has_terms_of(self, other: Offer) -> Bool {
   Offer { ..self, seconds_saved: other.seconds_saved } == other
 }
 
+// Whether work that takes `seconds` from `start` is done by the end of the shift. Estimates are in
+// whole seconds, so a part of one over doesn't count.
+fn Worker.is_in_time(self, start: Moment, seconds: Int) -> Bool {
+  claim result == is_in_shift(self, start.micros(), seconds)
+
+  end = @shift_end else return true
+  seconds <= (end - start).micros().ceil_div(1_000_000)
+}
+
+// The helper as they'd be with an empty cart, having spent that much of their shift on it.
+pub fn Worker.unloaded(self) -> Worker {
+  shift_end = @shift_end.map(end => end - @collector.unload_minutes * 1m)
+  Worker { ..self, load: 0, shift_end }
+}
+
 // How long the stretch's collector would still need, if it ended at `end`.
 pub fn seconds_left(lanes: [Lane], stretch: Stretch, end: Int, situation: Situation) -> Int {
   require stretch.first_unfinished() <= end <= lanes.size
@@ -54,20 +69,23 @@ pub fn seconds_left(lanes: [Lane], stretch: Stretch, end: Int, situation: Situat
 }
 
 // When the later of the two would finish, if the helper took the stretch's lanes from `cut` on.
+// It's none if the helper's shift would end first.
 fn pair_seconds(
   lanes: [Lane],
   stretch: Stretch,
   cut: Int,
   helper: Worker,
   situation: Situation,
-) -> Int {
+) -> Int? {
   require stretch.first_unfinished() <= cut <= stretch.end <= lanes.size
-  claim result == pair_finish(lanes, stretch, cut, helper, situation)
+  claim (result is not none) == fits_shift(lanes[cut..stretch.end], helper, situation.now)
+  claim if result is some(seconds) {
+    seconds == pair_finish(lanes, stretch, cut, helper, situation)
+  }
 
-  max(
-    seconds_left(lanes, stretch, cut, situation),
-    helper.collector.seconds_to_finish(helper.place, helper.load, lanes[cut..stretch.end]),
-  )
+  helping = helper.collector.seconds_to_finish(helper.place, helper.load, lanes[cut..stretch.end])
+  if not helper.is_in_time(situation.now, helping) { return none }
+  max(seconds_left(lanes, stretch, cut, situation), helping)
 }
 
 // The first lane from which the rest of the stretch is unbegun, and fits in the helper's cart.
@@ -90,7 +108,7 @@ fn earliest_cut(lanes: [Lane], stretch: Stretch, helper: Worker) -> Int {
   cut
 }
 
-// The cut that brings the pair's finish earliest.
+// Of the cuts that are allowed, the one that brings the pair's finish earliest.
 fn Route.offer_in(self, index: Size, helper: Worker, situation: Situation) -> Offer? {
   require index < @stretches.size
   spec owned = @stretches[index]
@@ -110,8 +128,10 @@ fn Route.offer_in(self, index: Size, helper: Worker, situation: Situation) -> Of
   // Of two that tie, it's the one that takes less.
   claim if result is some(offer) {
     every cut in offer.cut + 1..owned.end {
-      pair_finish(@lanes, owned, offer.cut, helper, situation)
-        < pair_finish(@lanes, owned, cut, helper, situation)
+      if fits_shift(@lanes[cut..owned.end], helper, situation.now) {
+        pair_finish(@lanes, owned, offer.cut, helper, situation)
+          < pair_finish(@lanes, owned, cut, helper, situation)
+      }
     }
   }
 
@@ -127,10 +147,12 @@ fn Route.offer_in(self, index: Size, helper: Worker, situation: Situation) -> Of
       }
 
     invariant every later in cut..stretch.end {
-      best_seconds <= pair_finish(@lanes, stretch, later, helper, situation)
+      if fits_shift(@lanes[later..stretch.end], helper, situation.now) {
+        best_seconds <= pair_finish(@lanes, stretch, later, helper, situation)
+      }
     }
 
-    seconds = pair_seconds(@lanes, stretch, cut, helper, situation)
+    seconds = pair_seconds(@lanes, stretch, cut, helper, situation) else continue
     if seconds < best_seconds { (best_cut, best_seconds) = (cut, seconds) }
   }
 
@@ -200,7 +222,7 @@ pub fn Route.split(edit self, helper: Worker, situation: Situation) -> Offer? {
       }
   }
 
-  // The helper sets out now, from where they are, with what's in their cart.
+  // The helper sets out now, from where they are, with what's in their cart and the same shift.
   claim if result is not none {
     carries_over(helper, self) and @stretches[@stretches.size - 1].worker.since == situation.now
   }

@@ -19,6 +19,7 @@ pub fn search(outcome: Search, current: Route, stretch: Stretch) -> Text {
   match outcome {
     :taken => "Took {taken_lanes(current, stretch)}, from {handover_of(stretch).from}."
     :needs_room => "Nothing worth taking fits your cart. Empty it, and there's a stretch to take."
+    :needs_time => "Nothing worth taking fits in your shift."
     :locked_out => "A route with a stretch to take is locked. Look again in a moment."
     :unreadable => "Nothing is worth taking in the routes that could be read."
     :nothing => "Nothing is worth taking now."
