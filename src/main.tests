@@ -206,7 +206,20 @@ test "a line that's refused changes nothing" with scenarios {
   with_day(() => {
     _ = work("asha", "begin\n")
     saved = read_file("day/routes/asha.json")
-    line = each("begin", "done 11", "done -1", "done 1 2", "cart 101", "cart", "dance")
+    line = each(
+      "begin",
+      "done 11",
+      "done -1",
+      "done 1 2",
+      "cart 101",
+      "cart",
+      "dance",
+      "stay",
+      "stay -1",
+      "stay 1441",
+      "stay 1.5",
+      "stay 4 0",
+    )
     expect work("asha", line).lines()[1].starts_with("No: ")
     expect read_file("day/routes/asha.json") == saved
   })
@@ -1071,5 +1084,43 @@ test "a helper takes another owner's stretch if the nearest doesn't fit their sh
     write_file("plan/routes/asha.csv", "lane,households,kg,x,y\nNear,10,10,180,0")
     expect run_command("open day plan").exit_code == 0
     expect work("chhaya", "").starts_with("Took 1 lane, Market, from bala.")
+  })
+}
+
+test "a collector can stay longer than planned, and is then given a stretch" with scenarios {
+  with_shifts("bala,100,0,0,0", () => {
+    expect work("bala", "stay 31\nstay 1441\n Stay 32\n") == """
+      Nothing worth taking fits in your shift.
+      No lanes left, cart 0/100 kg.
+      Your shift ends in 31 min.
+      Nothing worth taking fits in your shift.
+      No lanes left, cart 0/100 kg.
+      No: type begin, done, done HOUSEHOLDS, cart KG, empty, stay MINUTES, look or quit.
+      No lanes left, cart 0/100 kg.
+      Your shift ends in 32 min.
+      Took 1 lane, A3, from asha.
+      Next: A3 (30 households, 10 kg), 100 m away. 1 lane left, cart 0/100 kg.
+
+      """
+  })
+}
+
+test "the end that was given last lasts through new stretches and restarts" with scenarios {
+  with_day(() => {
+    // Bala says this on his own route, and goes on to Asha's. Her last lane takes him 11 minutes.
+    expect work("bala", "stay 1440\nbegin\nstay 11\ndone\n").contains("Took 1 lane, Fourth")
+    wait(5m)
+    expect work("bala", "begin\ndone\n").contains("Nothing worth taking fits in your shift.")
+    expect work("bala", "stay 11\nbegin\nstay 0\n").contains("Took 1 lane, Third")
+    wait(1h)
+    expect work("bala", "done\n").contains("Nothing worth taking fits in your shift.")
+    expect credit("bala") == "25 5 20 0 0"
+  })
+}
+
+test "whatever fails, a new end of shift is saved whole or not at all" with scenarios {
+  with_day(() => {
+    _ = work("bala", "begin\n")
+    check_all_or_nothing("work day bala", input: "stay 0\n")
   })
 }

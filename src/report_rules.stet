@@ -43,3 +43,10 @@ pub spec fn has_set_load(was: Route, now: Route, index: Int, load: Kilograms) ->
   before = was.stretches[index]
   now.stretches[index] == Stretch { ..before, worker: Worker { ..before.worker, load } }
 }
+
+// The shift ends when its collector says, and nothing else has changed.
+pub spec fn has_set_shift_end(was: Route, now: Route, index: Int, end: Moment) -> Bool {
+  if not changes_only(was, now, index) { return false }
+  before = was.stretches[index]
+  now.stretches[index] == Stretch { ..before, worker: Worker { ..before.worker, shift_end: end } }
+}

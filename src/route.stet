@@ -185,3 +185,10 @@ pub fn Route.set_load(edit self, index: Size, load: Kilograms) {
   if load > worker.collector.cart_kg { fail Refusal.overloaded }
   worker.load = load
 }
+
+pub fn Route.set_shift_end(edit self, index: Size, end: Moment) {
+  require index < @stretches.size
+  claim has_set_shift_end(old self, self, index, end)
+
+  @stretches[index].worker.shift_end = end
+}

@@ -8,10 +8,10 @@ import tasks
 import ./day
 import ./route { Refusal }
 import ./shift { Report, Shift }
-import ./ward { Households, Kilograms }
+import ./ward { Households, Kilograms, ShiftMinutes }
 import ./wording
 
-const usage = "type begin, done, done HOUSEHOLDS, cart KG, empty, look or quit"
+const usage = "type begin, done, done HOUSEHOLDS, cart KG, empty, stay MINUTES, look or quit"
 
 type Request = report(Report) | look | quit
 
@@ -23,6 +23,7 @@ fn parse(line: [u8]) -> Request? {
     ["done", count] => :report(:done(try Households.of(try count.to_int())))
     ["cart", kg] => :report(:cart(try Kilograms.of(try kg.to_int())))
     ["empty"] => :report(:cart(0))
+    ["stay", minutes] => :report(:stay(try ShiftMinutes.of(try minutes.to_int())))
     ["look"] | [] => :look
     ["quit"] => :quit
     else => none
@@ -64,9 +65,13 @@ fn answer(edit mine: Shift, line: [u8]) -> Bool {
   claim if parse returned none or Shift.report failed Refusal(_) { day.Day.save never called }
 
   match parse(line) {
-    some(:report(report)) => mine.report(report) catch Refusal(why) {
-      refuse(edit mine, why.message)
-      return true
+    some(:report(report)) => {
+      mine.report(report) catch Refusal(why) {
+        refuse(edit mine, why.message)
+        return true
+      }
+
+      if report is :stay(minutes) { say("Your shift ends in {minutes} min.") }
     }
     some(:look) => {}
     some(:quit) => return false

@@ -5,7 +5,7 @@ import error
 import ./day { Day, Duty, StillLocked }
 import ./route { Offer, Route, Stretch, Worker }
 import ./turns
-import ./ward { Households, Kilograms }
+import ./ward { Households, Kilograms, ShiftMinutes }
 
 // A lock is held for one save. A helper who has waited this long tries the next route.
 const patience = 2s
@@ -35,7 +35,7 @@ spec fn is_held_by(current: Route, index: Int, name: Str) -> Bool {
   current.stretches.get(index) is some(stretch) and stretch.worker.collector.name == name
 }
 
-pub type Report = begin | done(Households?) | cart(Kilograms)
+pub type Report = begin | done(Households?) | cart(Kilograms) | stay(ShiftMinutes)
 
 // The report is all that has changed, and it's recorded against stretch `index`.
 spec fn records(report: Report, was: Route, now: Route, index: Int) -> Bool {
@@ -44,6 +44,8 @@ spec fn records(report: Report, was: Route, now: Route, index: Int) -> Bool {
     :begin => route.has_begun(was, now, index, stretch.worker.since)
     :done(served) => route.has_finished(was, now, index, served, stretch.worker.since)
     :cart(load) => route.has_set_load(was, now, index, load)
+    :stay(_) =>
+      stretch.worker.shift_end is some(end) and route.has_set_shift_end(was, now, index, end)
   }
 }
 
@@ -152,8 +154,16 @@ pub fn Shift.report(edit self, report: Report) {
 
   // A lane is begun or finished at the time on the day's clock.
   claim before Day.save(_, _, now, _) {
-    report is :cart(_)
+    report is :cart(_) | :stay(_)
       or (last Day.now returned at and now.stretches.get(old @index)?.worker.since == at)
+  }
+
+  // A shift's new end is counted from that time too.
+  claim before Day.save(_, _, now, _) {
+    if report is :stay(minutes) {
+      last Day.now returned at
+        and now.stretches.get(old @index)?.worker.shift_end == at + minutes * 1m
+    }
   }
 
   // A report that's accepted has been recorded.
@@ -172,6 +182,7 @@ pub fn Shift.report(edit self, report: Report) {
       :begin => locked.begin(@index, @day.now())
       :done(served) => locked.finish(@index, served, @day.now())
       :cart(load) => locked.set_load(@index, load)
+      :stay(minutes) => locked.set_shift_end(@index, @day.now() + minutes * 1m)
     }
   })
 }
