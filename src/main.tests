@@ -383,7 +383,8 @@ fn saved_worker(name: Str, turn: Int, x: Int, load: Int, since: Str) -> Text {
     """
 }
 
-test "a day that's already saved credits lanes taken back as one's own" with scenarios {
+// A day from before shifts had ends. Asha has taken two of her lanes back, and has one left.
+fn with_saved_day(scene: fn()) {
   ashas = """
     \{"lanes":[
       \{"name":"A1","households":10,"kg":10,"place":\{"x":0,"y":0}},
@@ -409,9 +410,17 @@ test "a day that's already saved credits lanes taken back as one's own" with sce
     ("day/day.json", `{"opened":"2027-01-04T07:00:00Z","crew":["asha","bala"]}`),
     ("day/routes/asha.json", ashas),
     ("day/routes/bala.json", balas),
+    ("day/locks/asha.route", ""),
+    ("day/locks/asha.duty", ""),
+    ("day/locks/bala.route", ""),
+    ("day/locks/bala.duty", ""),
   ]
 
-  scenarios.run(main, autostart: false, files: files, () => {
+  scenarios.run(main, autostart: false, files: files, scene)
+}
+
+test "a day that's already saved credits lanes taken back as one's own" with scenarios {
+  with_saved_day(() => {
     expect run_command("record day").stdout == """
       collector  served  own  for others  nobody home  unserved
       asha           15   15           0            5        30
@@ -420,6 +429,21 @@ test "a day that's already saved credits lanes taken back as one's own" with sce
 
       07:05  bala took 3 lanes, A1 to A3, from asha, who was off duty.
       07:30  asha took 2 lanes, A2 to A3, from bala, who was off duty.
+
+      """
+  })
+}
+
+test "in a day that's already saved, a shift has no end until it's given one" with scenarios {
+  with_saved_day(() => {
+    next = "Next: A3 (30 households, 10 kg), 50 m away. 1 lane left, cart 10/100 kg."
+    expect work("asha", "stay 0\nbegin\ndone\n") == """
+      {next}
+      Your shift ends in 0 min.
+      {next} Past your shift: 1 lane, A3.
+      Serving: A3 (30 households, 10 kg). 1 lane left, cart 10/100 kg.
+      Nothing is worth taking now.
+      No lanes left, cart 20/100 kg.
 
       """
   })
@@ -1122,5 +1146,78 @@ test "whatever fails, a new end of shift is saved whole or not at all" with scen
   with_day(() => {
     _ = work("bala", "begin\n")
     check_all_or_nothing("work day bala", input: "stay 0\n")
+  })
+}
+
+test "a helper shortens and lengthens their shift, over several processes" with scenarios {
+  with_shifts("bala,100,0,0,45", () => {
+    next = "Next: A3 (30 households, 10 kg), 100 m away. 1 lane left, cart 0/100 kg."
+    expect work("bala", "stay 10\nstay 1441\nbegin\ndone\n") == """
+      Took 1 lane, A3, from asha.
+      {next}
+      Your shift ends in 10 min.
+      {next} Past your shift: 1 lane, A3.
+      No: type begin, done, done HOUSEHOLDS, cart KG, empty, stay MINUTES, look or quit.
+      {next} Past your shift: 1 lane, A3.
+      Serving: A3 (30 households, 10 kg). 1 lane left, cart 0/100 kg.
+      Nothing worth taking fits in your shift.
+      No lanes left, cart 10/100 kg.
+
+      """
+
+    expect work("bala", "stay 28\n") == """
+      Nothing worth taking fits in your shift.
+      No lanes left, cart 10/100 kg.
+      Your shift ends in 28 min.
+      Took 1 lane, A2, from asha.
+      Next: A2 (20 households, 10 kg), 50 m away. 1 lane left, cart 10/100 kg.
+
+      """
+
+    expect work("bala", "begin\ncart 95\nstay 20\ndone\nstay 30\nempty\n") == """
+      Next: A2 (20 households, 10 kg), 50 m away. 1 lane left, cart 10/100 kg.
+      Serving: A2 (20 households, 10 kg). 1 lane left, cart 10/100 kg.
+      Serving: A2 (20 households, 10 kg). 1 lane left, cart 95/100 kg.
+      Your shift ends in 20 min.
+      Serving: A2 (20 households, 10 kg). 1 lane left, cart 95/100 kg.
+      Nothing worth taking fits in your shift.
+      No lanes left, cart 100/100 kg.
+      Your shift ends in 30 min.
+      Nothing worth taking fits your cart. Empty it, and there's a stretch to take.
+      No lanes left, cart 100/100 kg.
+      Took 1 lane, A1, from asha.
+      Next: A1 (10 households, 10 kg), 50 m away. 1 lane left, cart 0/100 kg.
+
+      """
+  })
+}
+
+fn type_line(process: HostProcess, line: Str) {
+  heard = process.stdout().size
+  process.type_text("{line}\n")
+  expect becomes_true(1s, () => process.stdout().size > heard)
+}
+
+test "the status says who is short of time, among those on duty" with scenarios {
+  with_day(() => {
+    (bala, asha) = (on_duty("bala"), on_duty("asha"))
+    type_line(bala, "stay 4")
+    type_line(asha, "begin\nstay 25")
+    expect run_command("status day").stdout == """
+      route  collector  state    at lane  lanes left      cart  time left
+      asha   asha       serving  First             4  0/100 kg     43 min
+      bala   bala       walking  Market            1  0/100 kg      5 min
+
+      asha is short of time for 2 lanes, Third to Fourth.
+      bala is short of time for 1 lane, Market.
+
+      """
+
+    expect asha.stdout().ends_with("cart 0/100 kg. Past your shift: 2 lanes, Third to Fourth.\n")
+    asha.signal(:kill)
+    _ = asha.wait_for_exit(1s)
+    type_line(bala, "begin")
+    expect squeezed_lines("status day")[1..]
+      == ["asha asha off duty First 4 0/100 kg -", "bala bala serving Market 1 0/100 kg 5 min"]
   })
 }

@@ -35,7 +35,7 @@ fn advance(edit mine: Shift) -> Bool {
   } else {
     spend(mine, worker.collector.seconds_to_walk(worker.place, lane.place))
     mine.report(:begin) catch Refusal.nothing_left { return true }  // It was taken during the walk.
-    say(mine, wording.position(mine.route, mine.stretch()))
+    say(mine, wording.position(mine.route, mine.stretch(), mine.day.now()))
   }
 
   true

@@ -130,6 +130,26 @@ test "time that has passed shortens only the lane that's under way" {
   }
 }
 
+fn Route.late_count(self, now: Moment) -> Int { late_lanes(@lanes, @stretches[0], now).size }
+
+test "a lane is late if it would be finished after the shift, and not just at its end" {
+  var route = four_lanes()
+  expect route.late_count(dawn + 9000h) == 0
+  for (shift, count) in [(24h, 0), (43m, 0), (43m - 1s, 1), (21m, 2), (10m, 3), (0s, 4), (-1h, 4)] {
+    route.set_shift_end(0, dawn + shift)
+    expect route.late_count(dawn) == count
+  }
+}
+
+test "lanes become late as their holder falls behind, but a begun lane never does" {
+  var route = four_lanes()
+  route.set_shift_end(0, dawn + 43m - 300ms)
+  route.begin(0, dawn)
+  for (passed, count) in [(-1h, 0), (0s, 0), (800ms, 0), (10m, 0), (10m + 1s, 1), (9000h, 3)] {
+    expect route.late_count(dawn + passed) == count
+  }
+}
+
 test "an empty route has nothing to offer" {
   expect Route.new(collector("asha"), east(0), [], dawn).best_offer(helper_at(0), nobody()) is none
 }

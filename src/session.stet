@@ -32,6 +32,10 @@ fn parse(line: [u8]) -> Request? {
 
 fn say(line: Str) { io.write_stdout("{line}\n") }
 
+fn tell_position(mine: Shift) {
+  say(wording.position(mine.route, mine.stretch(), mine.day.now()))
+}
+
 // Returns true if there was anything to tell.
 fn tell_losses(edit mine: Shift) -> Bool {
   mine.refresh()
@@ -49,14 +53,14 @@ fn guide(edit mine: Shift) {
     say(wording.search(outcome, mine.route, mine.stretch()))
   }
 
-  say(wording.position(mine.route, mine.stretch()))
+  tell_position(mine)
 }
 
 // There's no search, since the line may have been meant to say that the cart is full, or to quit.
 fn refuse(edit mine: Shift, reason: Str) {
   say("No: {reason}.")
   _ = tell_losses(edit mine)
-  say(wording.position(mine.route, mine.stretch()))
+  tell_position(mine)
 }
 
 // Returns false if the collector is leaving.
@@ -121,7 +125,7 @@ pub fn run(edit mine: Shift) {
 
     (has_changed, input) =
       tasks.race(() => wait_for_change(edit watch, mine.route_name), () => Stdin.read(4096))
-    if has_changed and tell_losses(edit mine) { say(wording.position(mine.route, mine.stretch())) }
+    if has_changed and tell_losses(edit mine) { tell_position(mine) }
 
     var typed = List<u8>()
     match take input {

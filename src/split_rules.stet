@@ -155,13 +155,28 @@ spec fn owner_finish(lanes: [Lane], stretch: Stretch, end: Int, situation: Situa
   if not (next < end <= lanes.size) { return 0 }
 
   owner = stretch.worker
+  ward.expected_work(owner.collector, owner.place, owner.load, lanes[next..end])
+    - micros_spent(stretch, lanes[next], situation.now) / 1_000_000
+    + if situation.on_duty.has(owner.collector.name) { 0 } else { 86_400 }
+}
+
+spec fn micros_spent(stretch: Stretch, next: Lane, now: Moment) -> Int {
+  owner = stretch.worker
   step = if stretch.is_serving {
-    owner.collector.seconds_to_serve(lanes[next])
+    owner.collector.seconds_to_serve(next)
   } else {
-    owner.collector.seconds_to_walk(owner.place, lanes[next].place)
+    owner.collector.seconds_to_walk(owner.place, next.place)
   }
 
-  ward.expected_work(owner.collector, owner.place, owner.load, lanes[next..end])
-    - min(max((situation.now - owner.since).seconds(), 0), step)
-    + if situation.on_duty.has(owner.collector.name) { 0 } else { 86_400 }
+  min(max(now.micros() - owner.since.micros(), 0), step * 1_000_000)
+}
+
+// The lane is unbegun, and a holder who's on duty is estimated to finish it after their shift.
+spec fn is_late(lanes: [Lane], stretch: Stretch, lane: Int, now: Moment) -> Bool {
+  next = stretch.first + stretch.visits.size
+  if not (next + (if stretch.is_serving { 1 } else { 0 }) <= lane < lanes.size) { return false }
+
+  owner = stretch.worker
+  work = ward.expected_work(owner.collector, owner.place, owner.load, lanes[next..lane + 1])
+  not is_in_shift(owner, now.micros() - micros_spent(stretch, lanes[next], now), work)
 }

@@ -47,6 +47,20 @@ pub fn Worker.unloaded(self) -> Worker {
   Worker { ..self, load: 0, shift_end }
 }
 
+// Time that has passed only shortens the step that's under way. The clock may have been set back.
+fn Stretch.time_spent(self, next: Lane, now: Moment) -> Duration {
+  claim result.micros() == micros_spent(self, next, now)
+
+  Worker { collector, place, since, .. } = @worker
+  step = if @is_serving {
+    collector.seconds_to_serve(next)
+  } else {
+    collector.seconds_to_walk(place, next.place)
+  }
+
+  (now - since).clamp(0s, step * 1s)
+}
+
 // How long the stretch's collector would still need, if it ended at `end`.
 pub fn seconds_left(lanes: [Lane], stretch: Stretch, end: Int, situation: Situation) -> Int {
   require stretch.first_unfinished() <= end <= lanes.size
@@ -54,18 +68,36 @@ pub fn seconds_left(lanes: [Lane], stretch: Stretch, end: Int, situation: Situat
 
   left = lanes[stretch.first_unfinished()..end]
   next = left.first() else return 0
-  Worker { collector, place, load, since, .. } = stretch.worker
-
-  // Time that has passed only shortens the step that's under way. The clock may have been set back.
-  step = if stretch.is_serving {
-    collector.seconds_to_serve(next)
-  } else {
-    collector.seconds_to_walk(place, next.place)
-  }
-
-  spent = min(max((situation.now - since).seconds(), 0), step)
+  Worker { collector, place, load, .. } = stretch.worker
+  spent = stretch.time_spent(next, situation.now).seconds()
   wait = if situation.is_absent(stretch) { absence_seconds } else { 0 }
   wait + collector.seconds_to_finish(place, load, left) - spent
+}
+
+// Whether the stretch's collector, if they're on duty, would finish this lane after their shift.
+fn is_past_shift(lanes: [Lane], stretch: Stretch, lane: Int, now: Moment) -> Bool {
+  require stretch.first_unbegun() <= lane < lanes.size
+  claim result == is_late(lanes, stretch, lane, now)
+
+  Worker { collector, place, load, shift_end, .. } = stretch.worker
+  if shift_end is none { return false }
+  left = lanes[stretch.first_unfinished()..lane + 1]
+  start = now - stretch.time_spent(left[0], now)
+  not stretch.worker.is_in_time(start, collector.seconds_to_finish(place, load, left))
+}
+
+// The late lanes of a stretch whose collector is on duty.
+pub fn late_lanes(lanes: [Lane], stretch: Stretch, now: Moment) -> [Lane] {
+  require stretch.first_unbegun() <= stretch.end <= lanes.size
+  claim result.size <= stretch.end and result == lanes[stretch.end - result.size..stretch.end]
+  claim every lane in 0..stretch.end {
+    is_late(lanes, stretch, lane, now) == (lane >= stretch.end - result.size)
+  }
+
+  first = stretch.first_unbegun()
+  in_time =
+    (stretch.end - first).partition_point(at => not is_past_shift(lanes, stretch, first + at, now))
+  lanes[first + in_time..stretch.end]
 }
 
 // When the later of the two would finish, if the helper took the stretch's lanes from `cut` on.

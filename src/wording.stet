@@ -4,14 +4,16 @@ import ./shift { Search }
 import ./ward { Lane }
 
 // Where the collector stands, and what to do next.
-pub fn position(current: Route, stretch: Stretch) -> Text {
+pub fn position(current: Route, stretch: Stretch, now: Moment) -> Text {
   cart = "cart {stretch.worker.load}/{stretch.worker.collector.cart_kg} kg"
   lane = current.next_lane(stretch) else return "No lanes left, {cart}."
 
   what = "{lane.name} ({lane.households.with_noun("household", "households")}, {lane.kg} kg)"
   left = "{lane_count(stretch.end - stretch.first_unfinished())} left, {cart}"
-  if stretch.is_serving { return "Serving: {what}. {left}." }
-  "Next: {what}, {ward.metres_between(stretch.worker.place, lane.place)} m away. {left}."
+  late = route.late_lanes(current.lanes, stretch, now)
+  warning = if late.is_empty() { "" } else { " Past your shift: {span(late)}." }
+  if stretch.is_serving { return "Serving: {what}. {left}.{warning}" }
+  "Next: {what}, {ward.metres_between(stretch.worker.place, lane.place)} m away. {left}.{warning}"
 }
 
 // `current` and `stretch` are the collector's, after the search.
@@ -41,6 +43,10 @@ pub fn split(current: Route, taken: Stretch) -> Text {
   "{taken.worker.collector.name} took {taken_lanes(current, taken)}, from {handover.from}, {gain}."
 }
 
+pub fn short_of_time(name: Str, late: [Lane]) -> Text {
+  "{name} is short of time for {span(late)}."
+}
+
 pub fn too_heavy(lane: Lane) -> Text {
   "{lane.name} ({lane.kg} kg) fits no other collector's cart, "
     + "so nobody can take it or the lanes before it"
@@ -54,10 +60,14 @@ fn handover_of(taken: Stretch) -> read Handover {
 
 // The lanes that were handed over, even if some have been taken again since.
 fn taken_lanes(current: Route, taken: Stretch) -> Text {
-  count = handover_of(taken).lane_count
-  first = current.lanes[taken.first].name
-  if count == 1 { return "1 lane, {first}" }
-  "{count} lanes, {first} to {current.lanes[taken.first + count - 1].name}"
+  span(current.lanes[taken.first..taken.first + handover_of(taken).lane_count])
+}
+
+fn span(lanes: [Lane]) -> Text {
+  require not lanes.is_empty()
+
+  if lanes.size == 1 { return "1 lane, {lanes[0].name}" }
+  "{lanes.size} lanes, {lanes[0].name} to {lanes[lanes.size - 1].name}"
 }
 
 fn lane_count(count: Int) -> Text { count.with_noun("lane", "lanes") }
