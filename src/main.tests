@@ -1221,3 +1221,41 @@ test "the status says who is short of time, among those on duty" with scenarios 
       == ["asha asha off duty First 4 0/100 kg -", "bala bala serving Market 1 0/100 kg 5 min"]
   })
 }
+
+test "a distant helper takes the lanes that their holder has no time for" with scenarios {
+  with_shifts("bala,100,5000,0,600", () => {
+    asha = on_duty("asha")
+    expect work("bala", "").starts_with("Nothing is worth taking now.")
+    type_line(asha, "stay 15")
+    expect work("bala", "").starts_with("Took 2 lanes, A2 to A3, from asha.")
+    expect becomes_true(1s, () => asha.stdout().ends_with("""
+      bala took 2 lanes, A2 to A3, from you.
+      Next: A1 (10 households, 10 kg), 0 m away. 1 lane left, cart 0/100 kg.
+
+      """))
+    expect run_command("record day").stdout
+      .ends_with("\n09:00  bala took 2 lanes, A2 to A3, from asha, who was short of time.\n")
+  })
+}
+
+test "a helper can put a stretch that they've just been given back on offer" with scenarios {
+  with_shifts("bala,100,0,0,600", () => {
+    bala = on_duty("bala")
+    type_line(bala, "stay 0")
+    expect work("chhaya", "").starts_with("Took 3 lanes, A1 to A3, from bala.")
+    type_line(bala, "look")
+    expect becomes_true(
+      1s,
+      () => bala.stdout().contains("Nothing worth taking fits in your shift."),
+    )
+    expect credit("bala") == "0 0 0 0 0"
+  })
+}
+
+test "of owners who are absent or short of time, the nearest is helped first" with scenarios {
+  with_day(() => {
+    // Bala's lane is nearer to Chhaya than Asha's first, though Asha has far more left.
+    for name in each("asha", "bala", "asha bala").words() { type_line(on_duty(name), "stay 0") }
+    expect work("chhaya", "").starts_with("Took 1 lane, Market, from bala.")
+  })
+}

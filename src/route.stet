@@ -37,6 +37,7 @@ pub data Handover {
   lane_count: Size,
   seconds_saved: Int,
   was_owner_absent: Bool,
+  was_owner_short_of_time: Bool = false,  // They were on duty, and had late lanes.
 }
 
 pub fn Stretch.first_unfinished(self) -> Int { @first + @visits.size }

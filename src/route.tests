@@ -126,7 +126,7 @@ test "time that has passed shortens only the lane that's under way" {
   var route = four_lanes()
   route.begin(0, dawn)
   for (passed, minutes) in [(-1h, 43), (0s, 43), (4m, 39), (10m, 33), (9000h, 33)] {
-    expect seconds_left(route.lanes, route.stretches[0], 4, everyone(dawn + passed)) == minutes * 60
+    expect seconds_left(route.lanes, route.stretches[0], 4, dawn + passed) == minutes * 60
   }
 }
 
@@ -148,6 +148,26 @@ test "lanes become late as their holder falls behind, but a begun lane never doe
   for (passed, count) in [(-1h, 0), (0s, 0), (800ms, 0), (10m, 0), (10m + 1s, 1), (9000h, 3)] {
     expect route.late_count(dawn + passed) == count
   }
+}
+
+test "a holder with late lanes is a day later, until a split leaves them none" {
+  var route = four_lanes()
+  route.set_shift_end(0, dawn + 21m)
+
+  // The helper is 100 minutes from the last lane, and Asha would have needed 43 in all.
+  relieved = route.best_offer(helper_at(6180), everyone())
+  expect relieved?.cut == 2 and relieved?.seconds_saved == 86_400 + (43 - 122) * 60
+  eased = route.best_offer(helper_at(6180, load: 90), everyone())
+  expect eased?.cut == 3 and eased?.seconds_saved == 11 * 60
+}
+
+test "the end of a shift puts every lane on offer but the begun one, which can be reported" {
+  var route = four_lanes()
+  route.begin(0, dawn)
+  route.set_shift_end(0, dawn)
+  expect route.split(helper_at(9000), everyone(dawn + 1h))?.cut == 1
+  expect route.stretches[0].worker.shift_end == dawn
+  route.finish(0, none, dawn + 2h)
 }
 
 test "an empty route has nothing to offer" {
@@ -199,21 +219,28 @@ test "the boundary is where a plain model puts it" (
   lanes = small_lanes.map(small => small.lane())
   helper = small_helper.worker("bala")
   var owner = small_owner.worker("asha"), first_free = 0
-  var route = Route.new(owner.collector, owner.place, lanes, dawn)
+  var route = Route.new(owner.collector, owner.place, lanes, dawn, owner.shift_end)
   route.set_load(0, owner.load)
   if has_begun and not lanes.is_empty() {
     route.begin(0, dawn)
     (owner.place, first_free) = (lanes[0].place, 1)
   }
 
+  var late = List<Int>()
+  for at in first_free..lanes.size {
+    if model_overruns(owner, lanes[..at + 1]) { late.push(at) }
+  }
+
+  expect late_lanes(lanes, route.stretches[0], dawn) == late.map(at => copy lanes[at])
+
   // Each choice is the pair's finish and the number of lanes taken, and the first is no split.
   var choices = List<(Int, Int)>()
   for cut in reverse first_free..=lanes.size {
     if lanes[cut..].sum(stop => stop.kg) + helper.load > helper.collector.cart_kg { continue }
     if model_overruns(helper, lanes[cut..]) { continue }
-    owner_seconds = model_seconds(owner, lanes[..cut])
-      + if is_absent and cut > 0 { 86_400 } else { 0 }
-    choices.push((max(owner_seconds, model_seconds(helper, lanes[cut..])), lanes.size - cut))
+    is_put_off = if is_absent { cut > 0 } else { late.any(at => at < cut) }
+    owners = model_seconds(owner, lanes[..cut]) + if is_put_off { 86_400 } else { 0 }
+    choices.push((max(owners, model_seconds(helper, lanes[cut..])), lanes.size - cut))
   }
 
   (finish, taken) = choices.sorted()[0]
@@ -222,6 +249,7 @@ test "the boundary is where a plain model puts it" (
     expect offer is none
   } else {
     expect offer?.seconds_saved == choices[0].0 - finish
+    expect offer?.is_owner_short_of_time == (not is_absent and not late.is_empty())
     expect route.bounds() == [(0, lanes.size - taken), (lanes.size - taken, lanes.size)]
   }
 }

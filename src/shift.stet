@@ -276,12 +276,13 @@ fn Shift.settle(edit self, route_name: Str, seen: Offer) -> Bool {
       and route.carries_over((old self).stretch().worker, now)
   }
 
-  // It's the stretch that they chose, from an owner who's still absent or still at work.
+  // It's the stretch that they chose, from an owner who's still absent, short of time or neither.
   claim before Day.save(_, name, now, _) {
     name == route_name
       and now.stretches.last() is some(given)
       and (given.first, given.end) == (seen.cut, seen.end)
       and given.handover?.was_owner_absent == seen.is_owner_absent
+      and given.handover?.was_owner_short_of_time == seen.is_owner_short_of_time
   }
 
   // From then on, the process follows the new stretch, and the route's earlier splits aren't news.

@@ -45,6 +45,7 @@ spec fn is_fair_split_of(was: Route, now: Route, index: Int, situation: Situatio
     and handover.lane_count == lanes.size
     and handover.seconds_saved == alone - together
     and handover.was_owner_absent == not situation.on_duty.has(handover.from)
+    and handover.was_owner_short_of_time == has_late_lanes(was.lanes, whole, whole.end, situation)
 }
 
 // The route's last stretch has the helper's place, load and end of shift, and is their next turn.
@@ -80,6 +81,7 @@ spec fn is_true_offer(route: Route, offer: Offer, helper: Worker, situation: Sit
   is_allowed(route.lanes, stretch, offer.cut, helper, situation)
     and offer.end == stretch.end
     and offer.is_owner_absent == not situation.on_duty.has(stretch.worker.collector.name)
+    and offer.is_owner_short_of_time == has_late_lanes(route.lanes, stretch, stretch.end, situation)
     and offer.metres_away == ward.metres_between(helper.place, route.lanes[offer.cut].place)
     and offer.seconds_saved
       == owner_finish(route.lanes, stretch, stretch.end, situation)
@@ -98,8 +100,8 @@ spec fn is_best_cut(route: Route, offer: Offer, helper: Worker, situation: Situa
   }
 }
 
-// An absent owner is never passed over for one who's at work. Among those at work, no split of this
-// stretch would save more time than the offer does.
+// An owner who's absent or has late lanes is never passed over for one who's at work and in time.
+// Among those, no split of this stretch would save more time than the offer does.
 spec fn is_no_better(
   lanes: [Lane],
   stretch: Stretch,
@@ -107,9 +109,10 @@ spec fn is_no_better(
   helper: Worker,
   situation: Situation,
 ) -> Bool {
-  offer.is_owner_absent or every cut in 0..lanes.size {
+  offer.is_owner_absent or offer.is_owner_short_of_time or every cut in 0..lanes.size {
     if is_allowed(lanes, stretch, cut, helper, situation) {
       situation.on_duty.has(stretch.worker.collector.name)
+        and not has_late_lanes(lanes, stretch, stretch.end, situation)
         and owner_finish(lanes, stretch, stretch.end, situation)
             - pair_finish(lanes, stretch, cut, helper, situation)
           <= offer.seconds_saved
@@ -151,13 +154,20 @@ spec fn helper_finish(taken: [Lane], helper: Worker) -> Int {
 }
 
 spec fn owner_finish(lanes: [Lane], stretch: Stretch, end: Int, situation: Situation) -> Int {
+  if not (stretch.first + stretch.visits.size < end <= lanes.size) { return 0 }
+
+  is_absent = not situation.on_duty.has(stretch.worker.collector.name)
+  work_left(lanes, stretch, end, situation.now)
+    + if is_absent or has_late_lanes(lanes, stretch, end, situation) { 86_400 } else { 0 }
+}
+
+spec fn work_left(lanes: [Lane], stretch: Stretch, end: Int, now: Moment) -> Int {
   next = stretch.first + stretch.visits.size
   if not (next < end <= lanes.size) { return 0 }
 
   owner = stretch.worker
   ward.expected_work(owner.collector, owner.place, owner.load, lanes[next..end])
-    - micros_spent(stretch, lanes[next], situation.now) / 1_000_000
-    + if situation.on_duty.has(owner.collector.name) { 0 } else { 86_400 }
+    - micros_spent(stretch, lanes[next], now) / 1_000_000
 }
 
 spec fn micros_spent(stretch: Stretch, next: Lane, now: Moment) -> Int {
@@ -179,4 +189,10 @@ spec fn is_late(lanes: [Lane], stretch: Stretch, lane: Int, now: Moment) -> Bool
   owner = stretch.worker
   work = ward.expected_work(owner.collector, owner.place, owner.load, lanes[next..lane + 1])
   not is_in_shift(owner, now.micros() - micros_spent(stretch, lanes[next], now), work)
+}
+
+// If any lane before `end` is late, the last one is, as `late_lanes` claims.
+spec fn has_late_lanes(lanes: [Lane], stretch: Stretch, end: Int, situation: Situation) -> Bool {
+  situation.on_duty.has(stretch.worker.collector.name)
+    and is_late(lanes, stretch, end - 1, situation.now)
 }

@@ -1,8 +1,8 @@
 // When a helper may take the far end of a stretch, and where the boundary goes.
 part of route
 
-// An owner who's off duty is expected back tomorrow. With "never", taking only a part of their
-// stretch couldn't bring the pair's finish earlier.
+// An owner who's off duty, or has late lanes, is expected to finish tomorrow. With "never", taking
+// only a part of their stretch couldn't bring the pair's finish earlier.
 const absence_seconds = 24 * 60 * 60
 
 // The facts of the moment that an estimate depends on.
@@ -18,13 +18,17 @@ pub data Offer {
   cut: Size,
   end: Size,
   is_owner_absent: Bool,
+  is_owner_short_of_time: Bool,
   metres_away: Int,
   seconds_saved: Int,
 }
 
-// Lower is better. An absent owner's lanes come first, since nobody else is going to serve them.
+// Nobody else is going to serve these lanes today, or not all of them.
+fn Offer.is_urgent(self) -> Bool { @is_owner_absent or @is_owner_short_of_time }
+
+// Lower is better.
 pub fn Offer.rank(self) -> (Bool, Int) {
-  if @is_owner_absent { (false, @metres_away) } else { (true, -@seconds_saved) }
+  if @is_urgent() { (false, @metres_away) } else { (true, -@seconds_saved) }
 }
 
 // Whether two offers on one route differ only in the time saved, which changes by the second.
@@ -61,17 +65,15 @@ fn Stretch.time_spent(self, next: Lane, now: Moment) -> Duration {
   (now - since).clamp(0s, step * 1s)
 }
 
-// How long the stretch's collector would still need, if it ended at `end`.
-pub fn seconds_left(lanes: [Lane], stretch: Stretch, end: Int, situation: Situation) -> Int {
+// How long the stretch's collector would still have to work, if it ended at `end`.
+pub fn seconds_left(lanes: [Lane], stretch: Stretch, end: Int, now: Moment) -> Int {
   require stretch.first_unfinished() <= end <= lanes.size
-  claim result == owner_finish(lanes, stretch, end, situation)
+  claim result == work_left(lanes, stretch, end, now)
 
   left = lanes[stretch.first_unfinished()..end]
   next = left.first() else return 0
   Worker { collector, place, load, .. } = stretch.worker
-  spent = stretch.time_spent(next, situation.now).seconds()
-  wait = if situation.is_absent(stretch) { absence_seconds } else { 0 }
-  wait + collector.seconds_to_finish(place, load, left) - spent
+  collector.seconds_to_finish(place, load, left) - stretch.time_spent(next, now).seconds()
 }
 
 // Whether the stretch's collector, if they're on duty, would finish this lane after their shift.
@@ -100,6 +102,26 @@ pub fn late_lanes(lanes: [Lane], stretch: Stretch, now: Moment) -> [Lane] {
   lanes[first + in_time..stretch.end]
 }
 
+// Whether the stretch would have late lanes, if it ended at `end`. Its last lane would be one.
+fn is_short_of_time(lanes: [Lane], stretch: Stretch, end: Int, situation: Situation) -> Bool {
+  require end <= lanes.size
+  claim result == has_late_lanes(lanes, stretch, end, situation)
+
+  end > stretch.first_unbegun()
+    and is_past_shift(lanes, stretch, end - 1, situation.now)
+    and not situation.is_absent(stretch)
+}
+
+// When the stretch's collector would finish, if it ended at `end`.
+fn owner_seconds(lanes: [Lane], stretch: Stretch, end: Int, situation: Situation) -> Int {
+  require stretch.first_unfinished() <= end <= lanes.size
+  claim result == owner_finish(lanes, stretch, end, situation)
+
+  if end == stretch.first_unfinished() { return 0 }
+  is_put_off = situation.is_absent(stretch) or is_short_of_time(lanes, stretch, end, situation)
+  seconds_left(lanes, stretch, end, situation.now) + if is_put_off { absence_seconds } else { 0 }
+}
+
 // When the later of the two would finish, if the helper took the stretch's lanes from `cut` on.
 // It's none if the helper's shift would end first.
 fn pair_seconds(
@@ -117,7 +139,7 @@ fn pair_seconds(
 
   helping = helper.collector.seconds_to_finish(helper.place, helper.load, lanes[cut..stretch.end])
   if not helper.is_in_time(situation.now, helping) { return none }
-  max(seconds_left(lanes, stretch, cut, situation), helping)
+  max(owner_seconds(lanes, stretch, cut, situation), helping)
 }
 
 // The first lane from which the rest of the stretch is unbegun, and fits in the helper's cart.
@@ -168,7 +190,7 @@ fn Route.offer_in(self, index: Size, helper: Worker, situation: Situation) -> Of
   }
 
   stretch = @stretches[index]
-  alone = seconds_left(@lanes, stretch, stretch.end, situation)
+  alone = owner_seconds(@lanes, stretch, stretch.end, situation)
   var best_cut: Int = stretch.end, best_seconds = alone
   for cut in reverse earliest_cut(@lanes, stretch, helper)..stretch.end {
     invariant best_seconds
@@ -195,6 +217,7 @@ fn Route.offer_in(self, index: Size, helper: Worker, situation: Situation) -> Of
     cut: best_cut,
     end: stretch.end,
     is_owner_absent: situation.is_absent(stretch),
+    is_owner_short_of_time: is_short_of_time(@lanes, stretch, stretch.end, situation),
     metres_away: ward.metres_between(helper.place, @lanes[best_cut].place),
     seconds_saved: alone - best_seconds,
   }
@@ -247,6 +270,7 @@ pub fn Route.split(edit self, helper: Worker, situation: Situation) -> Offer? {
     given.first == offer.cut
       and given.end == offer.end
       and given.handover?.was_owner_absent == offer.is_owner_absent
+      and given.handover?.was_owner_short_of_time == offer.is_owner_short_of_time
       and is_true_offer(old self, offer, helper, situation)
       and is_best_cut(old self, offer, helper, situation)
       and every stretch in old @stretches {
@@ -271,6 +295,7 @@ pub fn Route.split(edit self, helper: Worker, situation: Situation) -> Offer? {
       lane_count: owned.end - offer.cut,
       seconds_saved: offer.seconds_saved,
       was_owner_absent: offer.is_owner_absent,
+      was_owner_short_of_time: offer.is_owner_short_of_time,
     },
   }
 

@@ -16,7 +16,7 @@ pub fn table_of(today: Day) -> Text {
       (state, time_left) = if situation.is_absent(stretch) {
         ("off duty", "-")
       } else {
-        seconds = route.seconds_left(current.lanes, stretch, stretch.end, situation)
+        seconds = route.seconds_left(current.lanes, stretch, stretch.end, situation.now)
         (if stretch.is_serving { "serving" } else { "walking" }, wording.minutes(seconds))
       }
 

@@ -36,6 +36,8 @@ pub fn split(current: Route, taken: Stretch) -> Text {
   handover = handover_of(taken)
   gain = if handover.was_owner_absent {
     "who was off duty"
+  } else if handover.was_owner_short_of_time {
+    "who was short of time"
   } else {
     "to finish {minutes(handover.seconds_saved)} earlier"
   }
