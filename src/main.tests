@@ -1259,3 +1259,63 @@ test "of owners who are absent or short of time, the nearest is helped first" wi
     expect work("chhaya", "").starts_with("Took 1 lane, Market, from bala.")
   })
 }
+
+// Opens a rehearsal in which Asha has these lanes and this shift, and the others have no lanes.
+fn with_rehearsed_shift(minutes: Int, lanes: Str, scene: fn()) {
+  with_plan(() => {
+    write_file(
+      "plan/crew.csv",
+      "name,cart_kg,x,y,shift_minutes\nasha,100,0,0,{minutes}\nbala,100,0,0,30\nchhaya,100,0,0,0",
+    )
+    write_file("plan/routes/asha.csv", "lane,households,kg,x,y\n{lanes}")
+    write_file("plan/routes/bala.csv", "lane,households,kg,x,y")
+    expect run_command("open day plan --rehearse 100").exit_code == 0
+    scene()
+  })
+}
+
+test "a rehearsing collector goes home when their next lane is late" with scenarios {
+  with_rehearsed_shift(240, "A1,1,10,0,0\nA2,1,10,0,0\nA3,300,10,50,0\nA4,1,10,100,0", () => {
+    late = "Past your shift: 2 lanes, A3 to A4."
+    expect run_command("work day asha") == CommandResult {
+      stdout: """
+        asha: Serving: A1 (1 household, 10 kg). 4 lanes left, cart 0/100 kg. {late}
+        asha: Serving: A2 (1 household, 10 kg). 3 lanes left, cart 10/100 kg. {late}
+        asha: Going home.
+
+        """,
+    }
+
+    expect work("bala", "") == """
+      bala: Took 1 lane, A4, from asha.
+      bala: Serving: A4 (1 household, 10 kg). 1 lane left, cart 0/100 kg.
+      bala: Nothing worth taking fits in your shift.
+
+      """
+    expect run_command("record day").stdout.ends_with("from asha, who was off duty.\n")
+    expect credit("(all)") == "3 2 1 0 300"
+  })
+}
+
+test "a rehearsing collector doesn't unload for a late lane, or begin one" with scenarios {
+  // The second lane is late from the start. Or else Asha sets out ten minutes late, on a walk
+  // of 20.
+  (lanes, delay, served) = each(("A1,1,90,0,0\nA2,20,90,0,0", 0s, 1), ("A1,10,10,1000,0", 6s, 0))
+  with_rehearsed_shift(35, lanes, () => {
+    wait(delay)
+    told = work("asha", "").lines()
+    expect told.size == served + 1 and told.last() == "asha: Going home."
+    expect credit("asha").starts_with("{served} ")
+  })
+}
+
+test "a rehearsing collector finishes a begun lane, even after their shift" with scenarios {
+  with_rehearsed_shift(35, "A1,10,10,0,0\nA2,10,10,0,0", () => {
+    asha = on_duty("asha")
+    asha.signal(:kill)
+    _ = asha.wait_for_exit(1s)
+    wait(1m)
+    expect work("asha", "") == "asha: Going home.\n"
+    expect credit("asha") == "10 10 0 0 10"
+  })
+}

@@ -23,6 +23,13 @@ fn unload(edit mine: Shift) {
   say(mine, "Emptied the cart.")
 }
 
+// Late lanes are unbegun, and at the far end. So the next is late just if all that are left are.
+fn is_next_lane_late(mine: Shift) -> Bool {
+  stretch = mine.stretch()
+  late = route.late_lanes(mine.route.lanes, stretch, mine.day.now())
+  stretch.has_work() and late.size == stretch.end - stretch.first_unfinished()
+}
+
 // Takes the next step in the collector's stretch, and returns false if none is left.
 fn advance(edit mine: Shift) -> Bool {
   worker = copy mine.stretch().worker
@@ -34,6 +41,7 @@ fn advance(edit mine: Shift) -> Bool {
     unload(edit mine)
   } else {
     spend(mine, worker.collector.seconds_to_walk(worker.place, lane.place))
+    if is_next_lane_late(mine) { return true }                      // They fell behind on the way.
     mine.report(:begin) catch Refusal.nothing_left { return true }  // It was taken during the walk.
     say(mine, wording.position(mine.route, mine.stretch(), mine.day.now()))
   }
@@ -41,7 +49,7 @@ fn advance(edit mine: Shift) -> Bool {
   true
 }
 
-// Works until nothing is worth taking.
+// Works until nothing is worth taking, or it's time to go home.
 pub fn run(edit mine: Shift) {
   claim before day.Day.save(_, _, _, _) { day.Day.save never failed }
 
@@ -49,6 +57,7 @@ pub fn run(edit mine: Shift) {
     invariant day.Day.save never failed
 
     mine.refresh()
+    if is_next_lane_late(mine) { return say(mine, "Going home.") }
     if advance(edit mine) { continue }
 
     outcome = mine.look_for_stretch()
