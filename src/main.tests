@@ -597,6 +597,28 @@ test "an owner and a helper agree, wherever one of them is paused" with scenario
   })
 }
 
+test "a new end of shift and a split both last, wherever either is paused" with scenarios {
+  set_time_limit(120s)
+  with_day(() => {
+    _ = work("bala", "begin\n")
+    owner = ("asha", "stay 0\n")
+    helper = ("chhaya", "begin\ndone\n")
+    (paused, other) = each((owner, helper), (helper, owner))
+    operation = each(1..=120)
+    (first, second) = sim.pause_at_file_operation(
+      operation,
+      5s,
+      () => work(paused.0, paused.1),
+      _ => work(other.0, other.1),
+    )
+
+    if operation == 120 { expect second is none }  // So no operation was left out.
+    check_credits([(paused.0, first), (other.0, second else work(other.0, other.1))])
+    told = work("asha", "").lines()[0]
+    expect told.contains("Past your shift") or told == "Nothing worth taking fits in your shift."
+  })
+}
+
 type Digit = Int where 0 <= it <= 9
 type FewLanes = List<(Digit, Digit)> where 1 <= it.size <= 3  // Each one's place and load.
 type Operation = Int where 1 <= it <= 80
@@ -830,7 +852,18 @@ test "whatever fails, a crew that starts again serves every household once" with
 type Who = asha | bala | chhaya
 type HomeCount = Int where 0 <= it <= 11
 type Weight = Int where 0 <= it <= 101
-type Action = begin | done(HomeCount) | serve_lane | cart(Weight) | look | go_home
+type Minutes = Int where 0 <= it <= 60
+
+type Action =
+  | begin
+  | done(HomeCount)
+  | serve_lane
+  | cart(Weight)
+  | stay(Minutes)
+  | dawdle(Minutes)
+  | look
+  | go_home
+
 type Steps = List<(Who, Action)> where it.size <= 24
 type LaneState = waiting | begun | done
 
@@ -839,33 +872,80 @@ data ModelLane {
   name: Text,
   households: Int,
   kg: Int,
+  x: Int,
   holder: Who,
   state: LaneState = :waiting,
   served: Int = 0,
 }
 
-data Model { lanes: List<ModelLane>, loads: [Int; 3] = [0; 3] }
+data Model {
+  lanes: List<ModelLane>,
+  loads: [Int; 3] = [0; 3],
+  places: [Int; 3] = [0, 120, 180],
+  set_out: [Moment; 3],  // When each one's walk or lane began.
+  shift_ends: [Moment?; 3] = [none; 3],
+}
 
 fn Model.new() -> Model {
   var lanes = List<ModelLane>()
-  for name in ["First", "Second", "Third", "Fourth"] {
-    lanes.push(ModelLane { route: :asha, name, households: 10, kg: 35, holder: :asha })
+  for at, name in ["First", "Second", "Third", "Fourth"] {
+    lanes.push(ModelLane { route: :asha, name, households: 10, kg: 35, x: at * 60, holder: :asha })
   }
 
-  lanes.push(ModelLane { route: :bala, name: "Market", households: 5, kg: 30, holder: :bala })
-  Model { lanes }
+  lanes.push(ModelLane {
+    route: :bala,
+    name: "Market",
+    households: 5,
+    kg: 30,
+    x: 120,
+    holder: :bala,
+  })
+
+  Model { lanes, set_out: [Clock.now(); 3] }
 }
 
 fn Model.unfinished(self, who: Who) -> List<ModelLane> {
   @lanes.filter(lane => lane.holder == who and lane.state != :done)
 }
 
+// The lanes that a collector on duty hasn't begun, and would finish after their shift.
+fn Model.late_lanes(self, who: Who, now: Moment) -> List<Text> {
+  shift_end = @shift_ends[Int(who)] else return []
+  var late = List<Text>(), time = now, x = @places[Int(who)], load = @loads[Int(who)]
+  for at, lane in @unfinished(who) {
+    (walk, serving) = ((lane.x - x).abs() * 1s, lane.households * 1m)
+    if at > 0 {
+      time += walk + serving
+    } else if lane.state == :begun {
+      time = max(@set_out[Int(who)] + serving, now)
+    } else {
+      time = max(@set_out[Int(who)] + walk, now) + serving
+    }
+
+    (x, load) = (lane.x, load + lane.kg)
+    if load > 100 { (load, time) = (load - 100, time + 15m) }
+    if lane.state == :waiting and time - shift_end >= 1s { late.push(lane.name) }
+  }
+
+  late
+}
+
+fn model_span(names: [Text]) -> Text? {
+  (first, last) = (try names.first(), try names.last())
+  if names.size == 1 { "1 lane, {first}." } else { "{names.size} lanes, {first} to {last}." }
+}
+
 // Returns false if the line has to be refused.
-fn Model.report(edit self, who: Who, line: Str) -> Bool {
+fn Model.report(edit self, who: Who, line: Str, now: Moment) -> Bool {
   edit load = @loads[Int(who)]
   (word, rest) = line.cut(' ')
   number = rest?.to_int()
   if word == "look" { return true }
+  if word == "stay" and number is some(minutes) {
+    @shift_ends[Int(who)] = now + minutes * 1m
+    return true
+  }
+
   if word == "cart" and number is some(kg) {
     if kg <= 100 { load = kg }
     return kg <= 100
@@ -875,18 +955,19 @@ fn Model.report(edit self, who: Who, line: Str) -> Bool {
     @lanes.first_where(next => next.holder == who and next.state != :done) else return false
   if word == "begin" {
     if lane.state != :waiting { return false }
-    lane.state = :begun
+    (lane.state, @places[Int(who)]) = (:begun, lane.x)
   } else {
     served = number else lane.households
     if lane.state != :begun or served > lane.households { return false }
     (lane.state, lane.served, load) = (:done, served, min(load + lane.kg, 100))
   }
 
+  @set_out[Int(who)] = now
   true
 }
 
 // The model doesn't choose a split. It checks each one that's announced, and follows it.
-fn Model.follow_splits(edit self, who: Who, told: Str) {
+fn Model.follow_splits(edit self, who: Who, told: Str, now: Moment) {
   for line in told.lines() {
     words =
       (line.strip_prefix("Took ") else continue).replace(",", "").words().map(word => "{word}")
@@ -900,7 +981,15 @@ fn Model.follow_splits(edit self, who: Who, told: Str) {
     expect @unfinished(owner).last_items(count) == taken
     expect @loads[Int(who)] + taken.sum(lane => lane.kg) <= 100
     for edit lane in @lanes[first..first + count] { lane.holder = who }
+    @set_out[Int(who)] = now
+    expect @late_lanes(who, now).is_empty()
   }
+}
+
+fn Model.check_position(self, who: Who, told: Str, now: Moment) {
+  position = told.lines().last() else panic("every line is answered")
+  expect position.cut_text(" Past your shift: ").1.map(span => "{span}")
+    == model_span(@late_lanes(who, now))
 }
 
 fn model_credit(lanes: [ModelLane]) -> Text {
@@ -933,6 +1022,13 @@ fn Model.check_reports(self, is_on_duty: [Bool]) {
     rows = status[1..].filter(row => row.words().get(1) == who.name)
     left = @unfinished(who)
     expect rows.size == min(left.size, 1)
+    prefix = "{who.name} is short of time for "
+    expect status
+        .filter_map(row => row.strip_prefix(prefix).map(span => "{span}"))
+        .first()
+        .map(span => "{span}")
+      == if is_on_duty[Int(who)] { model_span(@late_lanes(who, Clock.now())) } else { none }
+
     next = left.first() else continue
     doing = if next.state == :begun { "serving" } else { "walking" }
     state = if is_on_duty[Int(who)] { doing } else { "off duty" }
@@ -951,9 +1047,11 @@ fn play(steps: [(Who, Action)]) -> Model {
   for (who, action) in steps {
     edit process = processes[Int(who)]
     if process is none {
+      now = Clock.now()
       started = on_duty(who.name)
       wait(1s)
-      model.follow_splits(who, started.stdout())
+      model.follow_splits(who, started.stdout(), now)
+      model.check_position(who, started.stdout(), now)
       process = started
     }
 
@@ -963,19 +1061,22 @@ fn play(steps: [(Who, Action)]) -> Model {
       :done(count) => ["done {count}"]
       :serve_lane => ["begin", "done"]
       :cart(kg) => ["cart {kg}"]
+      :stay(minutes) => ["stay {minutes}"]
       :look => ["look"]
-      :go_home => []
+      :dawdle(_) | :go_home => []
     }
 
     for line in lines {
-      heard = running.stdout().size
+      (heard, now) = (running.stdout().size, Clock.now())
       running.type_text("{line}\n")
       wait(1s)
       told = running.stdout()[heard..]
-      expect told.starts_with("No: ") != model.report(who, line)
-      model.follow_splits(who, told)
+      expect told.starts_with("No: ") != model.report(who, line, now)
+      model.follow_splits(who, told, now)
+      model.check_position(who, told, now)
     }
 
+    if action is :dawdle(minutes) { wait(minutes * 1m) }
     if action is :go_home {
       running.signal(:kill)
       _ = running.wait_for_exit(1s)
