@@ -32,3 +32,19 @@ sed -i 's/^helper,100000,/helper,99999,/' plan/crew.csv
 "$PROGRAM" open tuesday plan 2> warnings
 [ "$(grep -c "^rounds: heavy-.* fits no other collector's cart" warnings)" = 1000 ]
 [ "$(wc -l < warnings)" = 1000 ]
+
+# The same city, with shifts. The helper would need over a day to reach the far end of any route.
+sed -i '1s/$/,shift_minutes/; 2,$s/$/,1440/' plan/crew.csv
+"$PROGRAM" open wednesday plan 2> warnings
+mkfifo keys
+"$PROGRAM" work wednesday long < keys > long.out &
+exec 3> keys
+echo 'stay 0' >&3
+for _ in $(seq 600); do
+  if grep -q 'Past your shift: 10000 lanes, long-1 to long-10000' long.out; then break; fi
+  sleep 0.1
+done
+"$PROGRAM" status wednesday | grep -x 'long is short of time for 10000 lanes, long-1 to long-10000.'
+"$PROGRAM" work wednesday helper < /dev/null | grep 'Nothing worth taking fits in your shift'
+exec 3>&-
+wait
