@@ -191,7 +191,26 @@ spec fn is_late(lanes: [Lane], stretch: Stretch, lane: Int, now: Moment) -> Bool
   not is_in_shift(owner, now.micros() - micros_spent(stretch, lanes[next], now), work)
 }
 
-// If any lane before `end` is late, the last one is, as `late_lanes` claims.
+proof fn lanes_after_a_late_one_are_late(lanes: [Lane], stretch: Stretch, now: Moment) {
+  claim every later in 0..lanes.size {
+    every lane in 0..later {
+      if is_late(lanes, stretch, lane, now) { is_late(lanes, stretch, later, now) }
+    }
+  } by {
+    (owner, next) = (stretch.worker, stretch.first + stretch.visits.size)
+    if next <= lane {
+      ward.fewer_lanes_take_no_longer(
+        owner.collector,
+        owner.place,
+        owner.load,
+        lanes[next..later + 1],
+        lane + 1 - next,
+      )
+    }
+  }
+}
+
+// If any lane before `end` is late, the last one is.
 spec fn has_late_lanes(lanes: [Lane], stretch: Stretch, end: Int, situation: Situation) -> Bool {
   situation.on_duty.has(stretch.worker.collector.name)
     and is_late(lanes, stretch, end - 1, situation.now)

@@ -96,6 +96,7 @@ pub fn late_lanes(lanes: [Lane], stretch: Stretch, now: Moment) -> [Lane] {
     is_late(lanes, stretch, lane, now) == (lane >= stretch.end - result.size)
   }
 
+  proof lanes_after_a_late_one_are_late(lanes, stretch, now)
   first = stretch.first_unbegun()
   in_time =
     (stretch.end - first).partition_point(at => not is_past_shift(lanes, stretch, first + at, now))
