@@ -215,3 +215,15 @@ spec fn has_late_lanes(lanes: [Lane], stretch: Stretch, end: Int, situation: Sit
   situation.on_duty.has(stretch.worker.collector.name)
     and is_late(lanes, stretch, end - 1, situation.now)
 }
+
+// Someone who has to leave now is expected at no more doors, beyond the lane that they're in.
+pub proof fn after_a_shift_every_unbegun_lane_is_late(
+  lanes: [Lane],
+  stretch: Stretch,
+  lane: Int,
+  now: Moment,
+) {
+  require stretch.worker.shift_end is some(end) and end <= now
+  require stretch.first_unbegun() <= lane < lanes.size and lanes[lane].households > 0
+  claim is_late(lanes, stretch, lane, now)
+}

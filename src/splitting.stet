@@ -284,6 +284,12 @@ pub fn Route.split(edit self, helper: Worker, situation: Situation) -> Offer? {
     carries_over(helper, self) and @stretches[@stretches.size - 1].worker.since == situation.now
   }
 
+  // Nobody is given a lane, only to be told that it's past their shift.
+  claim if result is not none {
+    given = @stretches[@stretches.size - 1]
+    every lane in given.first..given.end { not is_late(@lanes, given, lane, situation.now) }
+  }
+
   offer = try @best_offer(helper, situation)
   edit owned = @stretches[offer.index]
   taken = Stretch {
@@ -300,6 +306,7 @@ pub fn Route.split(edit self, helper: Worker, situation: Situation) -> Offer? {
     },
   }
 
+  proof lanes_after_a_late_one_are_late(@lanes, taken, situation.now)
   owned.end = offer.cut
   @stretches.push(taken)
   offer
