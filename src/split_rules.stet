@@ -196,17 +196,6 @@ proof fn lanes_after_a_late_one_are_late(lanes: [Lane], stretch: Stretch, now: M
     every lane in 0..later {
       if is_late(lanes, stretch, lane, now) { is_late(lanes, stretch, later, now) }
     }
-  } by {
-    (owner, next) = (stretch.worker, stretch.first + stretch.visits.size)
-    if next <= lane {
-      ward.fewer_lanes_take_no_longer(
-        owner.collector,
-        owner.place,
-        owner.load,
-        lanes[next..later + 1],
-        lane + 1 - next,
-      )
-    }
   }
 }
 

@@ -68,22 +68,6 @@ pub spec fn expected_work(collector: Collector, start: Place, load: Int, lanes: 
   time_on_foot(collector, start, lanes) + max(cartfuls - 1, 0) * collector.unload_minutes * 60
 }
 
-pub proof fn fewer_lanes_take_no_longer(
-  collector: Collector,
-  start: Place,
-  load: Int,
-  lanes: [Lane],
-  count: Int,
-) {
-  require 0 <= count <= lanes.size
-  claim expected_work(collector, start, load, lanes[..count])
-    <= expected_work(collector, start, load, lanes)
-
-  if count < lanes.size {
-    fewer_lanes_take_no_longer(collector, start, load, lanes[..lanes.size - 1], count)
-  }
-}
-
 spec fn time_on_foot(collector: Collector, start: Place, lanes: [Lane]) -> Int {
   last = lanes.last() else return 0
   earlier = lanes[..lanes.size - 1]
