@@ -68,8 +68,8 @@
   household or an unloading.
 - Once a day is open, `open` warns of each lane that's heavier than every other collector's empty
   cart, in the order of the crew and then of the route. A crew of one gets no warning.
-- `open` never replaces a folder. A day is real or a rehearsal for good, and a rehearsal's clock runs
-  from `open`. A rehearsing process reads no input, and ends once nothing is worth taking, or
+- `open` never replaces a folder. A day is real or a rehearsal for good, and a rehearsal's clock
+  runs from `open`. A rehearsing process reads no input, and ends once nothing is worth taking, or
   nothing fits in its shift.
 - A rehearsing collector finishes a begun lane. They go home if the next one is late, either before
   they unload or walk to it, or as they reach it.
