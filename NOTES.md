@@ -1,9 +1,10 @@
 # Notes
 
 ## Open questions about the spec
-- Should "Empty it, and there's a stretch to take" allow for what the owners do during the
-  unloading? For now it doesn't, since that would change answers where no shift has an end. The
-  `unload_minutes` come off the helper's own shift, and the owners are taken as they are now.
+- Who is credited when I type `also` for a lane that someone else finished? The ticket has those
+  households "count like the rest of that lane's", which would credit the other collector. But I
+  served them, so rule 6 credits me, and rule 10 says in which column. For now the rules win. So a
+  slip in `done` has to be mended by whoever made it, or the credit goes to the one who mends it.
 
 ## Rules that must always hold
 1. Every unserved household belongs to exactly one collector's route, at all times.
@@ -21,6 +22,8 @@
 11. I am never given a stretch that I'm estimated to finish after my shift ends.
 12. The end that I last gave is the one that counts, however I restart and whichever route I'm on.
 13. The end of a shift never takes a begun lane from me, or stops me from reporting it.
+14. Once I'm told "Served in", the new count lasts, however I restart.
+15. `also` never reopens a finished lane, or changes what's recorded in my cart.
 
 ## Other rules
 - A collector whose process isn't running is absent, with no grace period, and is estimated to come
@@ -35,6 +38,8 @@
   earliest. On a tie, the helper takes less.
 - Estimates are in whole seconds, so a finish that's less than a second after the end of a shift is
   exactly at the end, and in time. `stay 21` allows a stretch of 21 minutes.
+- For "Empty it, and there's a stretch to take", the `unload_minutes` come off the helper's own
+  shift, and the owners are taken as they are now.
 - Lanes can become late just because time passes. Their holder sees that in their next line.
 - "Nothing worth taking fits in your shift" is said only if every route could be read, and none
   stayed locked.
@@ -48,12 +53,17 @@
   empties it only between lanes, so the two can count trips differently.
 - A finished lane adds its whole expected load to the cart, up to full, even if the cart was emptied
   partway or some were out. It stays there until `empty` or `cart`.
-- Households where nobody was home stay against the collector who called, uncredited, and aren't
-  offered again that day. `begin` and `done` can't be undone.
+- Households where nobody was home stay against the collector who called, uncredited, until someone
+  reports them with `also`. They aren't offered again that day. `begin`, `done` and `also` can't be
+  undone.
+- `also` compares names as a plan does. It passes over a route that can't be read, or whose file
+  holds someone else's route. If no other has the lane, it's refused with "there's no such lane in
+  the routes that could be read", and the process warns, and exits with 1 at the end.
 - A line that's refused prints "No:" and the reason, changes nothing, and doesn't affect the exit
   code. A failure to save ends the process with 1, and the next one shows whether it was saved.
 - A collector has one process at a time. It waits for its own route's lock for as long as it takes,
-  as when the holder is suspended. A helper waits 2 seconds, and then tries another route.
+  as when the holder is suspended, and so does `also` for the lock of its lane's route. A helper
+  waits 2 seconds, and then tries another route.
 - A search passes over a route that can't be read, warns, and exits with 1 at the end. The reports
   fail instead.
 - A collector with unfinished lanes in a route that can be read starts there, with no warning,
