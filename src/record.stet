@@ -45,8 +45,7 @@ pub fn lanes(routes: Map<Text, Route>, local: Zone) -> Text {
       for index in stretch.first..stretch.end {
         lane = route.lanes[index]
         (state, served, finished) = match stretch.visits.get(index - stretch.first) {
-          some(visit) =>
-            ("done", visit.households, local.format("%Y-%m-%d %H:%M:%S", visit.finished))
+          some(visit) => ("done", visit.served(), local.format("%Y-%m-%d %H:%M:%S", visit.finished))
           none => (if index < stretch.first_unbegun() { "begun" } else { "waiting" }, 0, "")
         }
 

@@ -37,6 +37,42 @@ pub spec fn has_finished(
     and after.worker.load == min(before.worker.load + lane.kg, before.worker.collector.cart_kg)
 }
 
+pub spec fn count_of(visit: Visit) -> Int {
+  visit.households + visit.revisits.sum(revisit => revisit.households)
+}
+
+// The finished lane has gained this revisit, which brings its count to `served`. Nothing else has
+// changed.
+pub spec fn has_revisited(
+  was: Route,
+  now: Route,
+  lane: Int,
+  revisit: Revisit,
+  served: Int,
+) -> Bool {
+  any index in 0..was.stretches.size {
+    changes_only(was, now, index)
+      and gains_revisit(was.stretches[index], now.stretches[index], lane, revisit, served)
+  }
+}
+
+spec fn gains_revisit(
+  was: Stretch,
+  now: Stretch,
+  lane: Int,
+  revisit: Revisit,
+  served: Int,
+) -> Bool {
+  at = lane - was.first
+  if not (0 <= at < was.visits.size and now.visits.size == was.visits.size) { return false }
+  (before, after) = (was.visits[at], now.visits[at])
+  now == Stretch { ..was, visits: now.visits }
+    and (every i in 0..was.visits.size { i == at or now.visits[i] == was.visits[i] })
+    and after == Visit { ..before, revisits: after.revisits }
+    and after.revisits == before.revisits + [revisit]
+    and served == count_of(before) + revisit.households
+}
+
 // The cart holds what its collector says, and nothing else has changed.
 pub spec fn has_set_load(was: Route, now: Route, index: Int, load: Kilograms) -> Bool {
   if not changes_only(was, now, index) { return false }

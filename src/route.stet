@@ -5,7 +5,7 @@
 part report_rules, splitting, split_rules
 
 import json { Json }
-import ./ward { Collector, Households, Kilograms, Lane, Place }
+import ./ward { Collector, Households, Kilograms, Lane, MoreHouseholds, Place }
 
 // A collector as last heard from. The stretch that has their highest `turn` is their present one.
 pub data Worker {
@@ -17,8 +17,13 @@ pub data Worker {
   shift_end: Moment? = none,
 }
 
-// A finished lane. `households` leaves out those where nobody was home.
-pub data Visit { households: Households, finished: Moment }
+// A finished lane. `households` leaves out those where nobody was home at the time.
+pub data Visit { households: Households, finished: Moment, revisits: List<Revisit> = [] }
+
+// Some of those were served afterwards, by this collector, who needn't be the lane's.
+pub data Revisit { by_name: Text, households: MoreHouseholds }
+
+pub fn Visit.served(self) -> Int { @households + @revisits.sum(revisit => revisit.households) }
 
 // The lanes `first..end`. They're worked in order, so `visits[i]` is the visit to lane `first + i`.
 pub data Stretch {
@@ -58,10 +63,11 @@ pub type Route { pub readonly lanes: List<Lane>, pub readonly stretches: List<St
     @stretches.count(stretch => stretch.first <= lane and lane < stretch.end) == 1
   }
 
-  // Nobody is credited with more households than a lane has.
+  // No more households are credited than a lane has.
   claim every stretch in @stretches {
-    every i in 0..stretch.visits.size {
-      stretch.visits[i].households <= @lanes[stretch.first + i].households
+    every i, visit in stretch.visits {
+      visit.households + visit.revisits.sum(revisit => revisit.households)
+        <= @lanes[stretch.first + i].households
     }
   }
 
@@ -100,7 +106,15 @@ spec fn continues(was: Stretch, now: Stretch) -> Bool {
     and now.end >= was.first + was.visits.size + (if was.is_serving { 1 } else { 0 })
     and (not was.is_serving or now.is_serving or now.visits.size > was.visits.size)
     and now.visits.size >= was.visits.size
-    and every i in 0..was.visits.size { now.visits[i] == was.visits[i] }
+    and every i in 0..was.visits.size { keeps_credit(was.visits[i], now.visits[i]) }
+}
+
+// A finished lane may gain revisits, and that's all.
+spec fn keeps_credit(was: Visit, now: Visit) -> Bool {
+  now.households == was.households
+    and now.finished == was.finished
+    and now.revisits.size >= was.revisits.size
+    and every i in 0..was.revisits.size { now.revisits[i] == was.revisits[i] }
 }
 
 pub table Refusal | message: Str {
@@ -109,6 +123,8 @@ pub table Refusal | message: Str {
   not_serving     | "you haven't begun a lane"
   too_many        | "the lane doesn't have that many households"
   overloaded      | "your cart doesn't hold that much"
+  not_finished    | "that lane isn't finished"
+  too_many_more   | "that lane doesn't have that many left to serve"
 }
 
 pub fn Route.new(
@@ -175,6 +191,27 @@ pub fn Route.finish(edit self, index: Size, served: Households?, now: Moment) {
   // A cart that should have overflowed counts as full until its collector says otherwise. To guess
   // that it was emptied could give them a stretch that doesn't fit.
   stretch.worker.load = min(stretch.worker.load + lane.kg, stretch.worker.collector.cart_kg)
+}
+
+// Credits more households of a finished lane to whoever served them, and returns its new count.
+pub fn Route.revisit(edit self, lane: Size, revisit: Revisit) -> Int {
+  require lane < @lanes.size
+  claim succeeds == any stretch in old @stretches {
+    stretch.visits.get(lane - stretch.first) is some(visit)
+      and count_of(visit) + revisit.households <= @lanes[lane].households
+  }
+
+  claim if fails { self == old self } else { has_revisited(old self, self, lane, revisit, result) }
+
+  index = @stretches.find_where(stretch => stretch.first <= lane < stretch.first_unfinished())
+    else fail Refusal.not_finished
+  edit stretch = @stretches[index]
+  edit visit = stretch.visits[lane - stretch.first]
+  served = visit.served() + revisit.households
+  if served > @lanes[lane].households { fail Refusal.too_many_more }
+
+  visit.revisits.push(revisit)
+  served
 }
 
 pub fn Route.set_load(edit self, index: Size, load: Kilograms) {

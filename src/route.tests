@@ -43,6 +43,31 @@ test "a cart stays full until it's said to be emptied" {
   expect route.stretches[0].worker.load == 5
 }
 
+test "a finished lane gains households until it has none left, and nothing else changes" {
+  var route = two_lanes()
+  route.begin(0, dawn)
+  route.finish(0, 6, dawn + 10m)
+  route.begin(0, dawn + 12m)
+  was = copy route.stretches[0]
+
+  revisits = [
+    Revisit { by_name: "asha", households: 3 },
+    Revisit { by_name: "bala", households: 1 },
+  ]
+  expect route.revisit(0, revisits[0]) == 9
+  expect route.revisit(0, Revisit { by_name: "asha", households: 2 }) fails :too_many_more
+  expect route.revisit(0, revisits[1]) == 10
+  expect route.revisit(0, revisits[1]) fails :too_many_more
+  expect route.stretches
+    == [Stretch { ..was, visits: [Visit { households: 6, finished: dawn + 10m, revisits }] }]
+}
+
+test "a lane that's waiting or begun can't be revisited" {
+  var route = two_lanes()
+  route.begin(0, dawn)
+  expect route.revisit(each(0, 1), Revisit { by_name: "asha", households: 1 }) fails :not_finished
+}
+
 // Four lanes of ten minutes and 10 kg each, a minute's walk apart.
 fn four_lanes() -> Route {
   Route.new(collector("asha"), east(0), [lane(0), lane(60), lane(120), lane(180)], dawn)
@@ -72,6 +97,16 @@ test "a helper who's close by takes half" {
     seconds_saved: 22 * 60,
     was_owner_absent: false,
   }
+}
+
+test "a revisit goes to the stretch that finished the lane" {
+  var route = four_lanes()
+  _ = route.split(helper_at(120), everyone())
+  route.begin(1, dawn)
+  route.finish(1, 0, dawn)
+  revisit = Revisit { by_name: "asha", households: 10 }
+  expect route.revisit(each(0, 1, 3), revisit) fails :not_finished
+  expect route.revisit(2, revisit) == 10 and route.stretches[1].visits[0].served() == 10
 }
 
 test "a longer walk means a shorter stretch, and then none" {

@@ -2,6 +2,7 @@
 
 // The upper bounds are far beyond any real round. They keep the estimates from overflowing.
 pub type Households = Int where 0 <= it <= 100_000
+pub type MoreHouseholds = Households where it >= 1
 pub type Kilograms = Int where 0 <= it <= 100_000
 pub type Coordinate = Int where -10_000_000 <= it <= 10_000_000
 pub type CartSize = Kilograms where it >= 1
