@@ -1,7 +1,7 @@
 // The numbers in the day's record.
 part tally_rules
 
-import ./route { Route, Stretch }
+import ./route { Revisit, Route, Stretch, count_of }
 import ./ward { Lane }
 
 // Households by what became of them.
@@ -9,16 +9,20 @@ pub data Credit { own: Int = 0, for_others: Int = 0, nobody_home: Int = 0, unser
 
 pub data Tally { by_name: Map<Text, Credit>, total: Credit }
 
+fn Credit.add_served(edit self, route: Route, name: Str, served: Int) {
+  if name == route.planned_collector().name { @own += served } else { @for_others += served }
+}
+
+// Households that were revisited are no longer "nobody home", but this credits them to nobody.
 fn Credit.add(edit self, route: Route, stretch: Stretch) {
   claim every column: Column {
     amount(self, column) == amount(old self, column) + due(route, stretch, column)
   }
 
-  served = stretch.visits.sum(visit => visit.households)
-  is_own = stretch.worker.collector.name == route.planned_collector().name
-  if is_own { @own += served } else { @for_others += served }
+  @add_served(route, stretch.worker.collector.name, stretch.visits.sum(visit => visit.households))
 
   next = stretch.first_unfinished()
+  served = stretch.visits.sum(visit => visit.served())
   @nobody_home += route.lanes[stretch.first..next].sum(lane => lane.households) - served
   @unserved += route.lanes[next..stretch.end].sum(lane => lane.households)
 }
@@ -27,6 +31,41 @@ fn Tally.new(crew: [Text]) -> Tally {
   claim result.total == Credit {} and every _, row in result.by_name { row == Credit {} }
 
   Tally { by_name: Map.of(crew, name => (name, Credit {})), total: Credit {} }
+}
+
+// Each revisit is credited to whoever made it.
+fn Tally.add_revisits(edit self, route: Route, revisits: [Revisit]) {
+  claim counted(@total) == counted(old @total) + revisits.sum(revisit => revisit.households)
+  claim if rows_add_up(old self) { rows_add_up(self) }
+  claim every name: Text {
+    every column: Column {
+      cell(self, name, column)
+        == cell(old self, name, column)
+          + credited(route, name, revisited_by(revisits, name), column)
+    }
+  }
+
+  for revisit in revisits {
+    Revisit { by_name, households } = revisit
+    @by_name.get_or_insert(by_name, Credit {}).add_served(route, by_name, households)
+    @total.add_served(route, by_name, households)
+  }
+}
+
+fn Tally.add_stretch(edit self, route: Route, stretch: Stretch) {
+  proved require stretch.first_unfinished() <= stretch.end <= route.lanes.size
+  claim counted(@total) == counted(old @total) + held(route.lanes, stretch)
+  claim if rows_add_up(old self) { rows_add_up(self) }
+  claim every name: Text {
+    every column: Column {
+      cell(self, name, column)
+        == cell(old self, name, column) + due_to(route, stretch, name, column)
+    }
+  }
+
+  @by_name.get_or_insert(stretch.worker.collector.name, Credit {}).add(route, stretch)
+  @total.add(route, stretch)
+  for visit in stretch.visits { @add_revisits(route, visit.revisits) }
 }
 
 fn Tally.add(edit self, route: Route) {
@@ -50,8 +89,7 @@ fn Tally.add(edit self, route: Route) {
       }
     }
 
-    @by_name.get_or_insert(stretch.worker.collector.name, Credit {}).add(route, stretch)
-    @total.add(route, stretch)
+    @add_stretch(route, stretch)
   }
 
   proof stretches_hold_every_household(route)
@@ -61,7 +99,7 @@ pub fn of(routes: Map<Text, Route>) -> Tally {
   // Every household of the plan is counted once.
   claim counted(result.total) == routes.values().sum(route => households_in(route.lanes))
 
-  // A collector's row has what's due from their own stretches, and from no others.
+  // A collector's row has what's due from their own stretches and revisits, and nothing else.
   claim every name: Text {
     every column: Column {
       cell(result, name, column)

@@ -40,11 +40,23 @@ spec fn held(lanes: [Lane], stretch: Stretch) -> Int {
 }
 
 spec fn share(route: Route, stretches: [Stretch], name: Str, column: Column) -> Int {
-  stretches.sum(stretch => if stretch.worker.collector.name == name {
-    due(route, stretch, column)
-  } else {
-    0
-  })
+  stretches.sum(stretch => due_to(route, stretch, name, column))
+}
+
+// What a stretch adds to this collector's row, whether or not it's theirs.
+spec fn due_to(route: Route, stretch: Stretch, name: Str, column: Column) -> Int {
+  revisited = stretch.visits.sum(visit => revisited_by(visit.revisits, name))
+  credited(route, name, revisited, column)
+    + if stretch.worker.collector.name == name { due(route, stretch, column) } else { 0 }
+}
+
+spec fn revisited_by(revisits: [Revisit], name: Str) -> Int {
+  revisits.sum(revisit => if revisit.by_name == name { revisit.households } else { 0 })
+}
+
+// What a column gains from households that this collector served on this route.
+spec fn credited(route: Route, name: Str, served: Int, column: Column) -> Int {
+  if column == (if is_planned_for(route, name) { :own } else { :for_others }) { served } else { 0 }
 }
 
 // A new day gives each route's first stretch to the collector that it's named for, and no save
@@ -53,12 +65,12 @@ spec fn is_planned_for(route: Route, name: Str) -> Bool {
   route.stretches.first()?.worker.collector.name == name
 }
 
-// All that this collector has served on this route, in whichever stretches.
+// All that this collector has served on this route, in whichever stretches, and by revisits.
 spec fn served_by(route: Route, name: Str) -> Int {
-  route.stretches.sum(stretch => if stretch.worker.collector.name == name {
-    stretch.visits.sum(visit => visit.households)
-  } else {
-    0
+  route.stretches.sum(stretch => {
+    is_holder = stretch.worker.collector.name == name
+    stretch.visits.sum(visit => revisited_by(visit.revisits, name))
+      + if is_holder { stretch.visits.sum(visit => visit.households) } else { 0 }
   })
 }
 
@@ -70,7 +82,8 @@ spec fn due(route: Route, stretch: Stretch, column: Column) -> Int {
   match column {
     :own => if is_own { served } else { 0 }
     :for_others => if is_own { 0 } else { served }
-    :nobody_home => households_in(route.lanes[stretch.first..next]) - served
+    :nobody_home =>
+      households_in(route.lanes[stretch.first..next]) - stretch.visits.sum(visit => count_of(visit))
     :unserved => households_in(route.lanes[next..stretch.end])
   }
 }
