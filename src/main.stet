@@ -50,8 +50,8 @@ claim before day.Day.save(_, name, now, _) inside day.Day.change {
 // A save that failed may still have happened, so a process that has had one saves nothing more.
 claim before day.Day.save(_, _, _, _) { day.Day.save never failed }
 
-// Each of these two claims whose stretch it changes, and how.
-claim never uses day.Day.change except [shift.Shift.report, shift.Shift.settle]
+// Each of these three claims whose stretch it changes, and how.
+claim never uses day.Day.change except [shift.Shift.report, shift.Shift.revisit, shift.Shift.settle]
 
 // A file is opened to write only so that it can be locked.
 claim never uses io.Folder.open_to_write except [day.Day.change, day.Day.report_for_duty]

@@ -23,6 +23,9 @@ const long_route = """
   Fourth,10,10,180,0
   """
 
+const usage = "No: type begin, done, done HOUSEHOLDS, also HOUSEHOLDS LANE, cart KG, empty, "
+  + "stay MINUTES, look or quit."
+
 const short_route = "lane,households,kg,x,y\nMarket,5,30,120,0"
 
 fn with_plan(scene: fn()) {
@@ -406,6 +409,10 @@ fn with_saved_day(scene: fn()) {
     \{"lanes":[],"stretches":[\{"worker":{saved_worker("bala", 0, 0, 0, "07:00")},"first":0,"end":0,
      "visits":[],"is_serving":false}]}
     """
+  with_saved_routes(ashas, balas, scene)
+}
+
+fn with_saved_routes(ashas: Str, balas: Str, scene: fn()) {
   files: [(Str, [u8])] = [
     ("day/day.json", `{"opened":"2027-01-04T07:00:00Z","crew":["asha","bala"]}`),
     ("day/routes/asha.json", ashas),
@@ -1220,7 +1227,7 @@ test "a collector can stay longer than planned, and is then given a stretch" wit
       Your shift ends in 31 min.
       Nothing worth taking fits in your shift.
       No lanes left, cart 0/100 kg.
-      No: type begin, done, done HOUSEHOLDS, cart KG, empty, stay MINUTES, look or quit.
+      {usage}
       No lanes left, cart 0/100 kg.
       Your shift ends in 32 min.
       Took 1 lane, A3, from asha.
@@ -1258,7 +1265,7 @@ test "a helper shortens and lengthens their shift, over several processes" with 
       {next}
       Your shift ends in 10 min.
       {next} Past your shift: 1 lane, A3.
-      No: type begin, done, done HOUSEHOLDS, cart KG, empty, stay MINUTES, look or quit.
+      {usage}
       {next} Past your shift: 1 lane, A3.
       Serving: A3 (30 households, 10 kg). 1 lane left, cart 0/100 kg.
       Nothing worth taking fits in your shift.
@@ -1418,5 +1425,176 @@ test "a rehearsing collector finishes a begun lane, even after their shift" with
     wait(1m)
     expect work("asha", "") == "asha: Going home.\n"
     expect credit("asha") == "10 10 0 0 10"
+  })
+}
+
+test "a collector adds households to finished lanes, over several processes" with scenarios {
+  with_plan(() => {
+    write_file("plan/crew.csv", "name,cart_kg,x,y\nasha,100,0,0\nbala,100,100,0\nchhaya,100,0,0")
+    write_file(
+      "plan/routes/asha.csv",
+      "lane,households,kg,x,y\nA1,10,10,0,0\nTambat Ali,22,10,50,0",
+    )
+    write_file("plan/routes/bala.csv", "lane,households,kg,x,y\nB1,10,10,100,0")
+    expect run_command("open day plan").exit_code == 0
+
+    next = "Next: Tambat Ali (22 households, 10 kg), 50 m away. 1 lane left, cart 10/100 kg."
+    serving = "Serving: Tambat Ali (22 households, 10 kg). 1 lane left, cart 10/100 kg."
+    typed = "begin\ndone 6\nalso 2 A1\nalso 3 A1\n"
+      + "begin\nalso 1 Tambat Ali\nalso 1 Z9\nalso 0 A1\nalso 1\nalso 1 a1\n"
+    expect work("asha", typed) == """
+      Next: A1 (10 households, 10 kg), 0 m away. 2 lanes left, cart 0/100 kg.
+      Serving: A1 (10 households, 10 kg). 2 lanes left, cart 0/100 kg.
+      {next}
+      Served in A1: 8 of 10.
+      {next}
+      No: that lane doesn't have that many left to serve.
+      {next}
+      {serving}
+      No: that lane isn't finished.
+      {serving}
+      No: there's no such lane.
+      {serving}
+      {usage}
+      {serving}
+      {usage}
+      {serving}
+      Served in A1: 9 of 10.
+      {serving}
+
+      """
+    expect [credit("asha"), credit("bala"), credit("(all)")]
+      == ["9 9 0 1 22", "0 0 0 0 10", "9 9 0 1 32"]
+
+    helping = "Next: B1 (10 households, 10 kg), 50 m away. 1 lane left, cart 20/100 kg."
+    expect work("asha", "done 2\nalso 20 tambat  ali\nalso 1 Tambat Ali\nalso 1 A1\n") == """
+      {serving}
+      Took 1 lane, B1, from bala.
+      {helping}
+      Served in Tambat Ali: 22 of 22.
+      {helping}
+      No: that lane doesn't have that many left to serve.
+      {helping}
+      Served in A1: 10 of 10.
+      {helping}
+
+      """
+  })
+}
+
+test "a day that's already saved takes more households, at the same finishing time" with scenarios {
+  ashas = """
+    \{"lanes":[
+      \{"name":"A1","households":40,"kg":10,"place":\{"x":0,"y":0}},
+      \{"name":"A2","households":20,"kg":10,"place":\{"x":50,"y":0}}],
+     "stretches":[
+      \{"worker":{saved_worker("asha", 0, 0, 0, "07:01")},"first":0,"end":1,
+       "visits":[],"is_serving":true},
+      \{"worker":{saved_worker("bala", 1, 50, 20, "07:32")},"first":1,"end":2,
+       "visits":[\{"households":15,"finished":"2027-01-04T07:32:00Z"}],"is_serving":false,
+       "handover":\{"from":"asha","at":"2027-01-04T07:10:00Z","lane_count":1,
+        "seconds_saved":1260,"was_owner_absent":false}}]}
+    """
+  balas = """
+    \{"lanes":[\{"name":"B1","households":10,"kg":10,"place":\{"x":100,"y":0}}],
+     "stretches":[\{"worker":{saved_worker("bala", 0, 100, 10, "07:10")},"first":0,"end":1,
+       "visits":[\{"households":7,"finished":"2027-01-04T07:10:00Z"}],"is_serving":false}]}
+    """
+  with_saved_routes(ashas, balas, () => {
+    idle = "Nothing is worth taking now.\nNo lanes left, cart 20/100 kg.\n"
+    expect work("bala", "also 4 A2\nalso 3 B1\n")
+      == "{idle}Served in A2: 19 of 20.\n{idle}Served in B1: 10 of 10.\n{idle}"
+
+    expect run_command("record day").stdout == """
+      collector  served  own  for others  nobody home  unserved
+      asha            0    0           0            0        40
+      bala           29   10          19            1         0
+      (all)          29   10          19            1        40
+
+      07:10  bala took 1 lane, A2, from asha, to finish 21 min earlier.
+
+      """
+
+    expect run_command("lanes day").stdout == """
+      route,lane,households,collector,state,served,finished
+      asha,A1,40,asha,begun,0,
+      asha,A2,20,bala,done,19,2027-01-04 07:32:00
+      bala,B1,10,bala,done,10,2027-01-04 07:10:00
+
+      """
+  })
+}
+
+// Asha has served 6 of the 10 households of First, and is in Second. Bala is in Market.
+fn with_households_left(scene: fn()) {
+  with_day(() => {
+    _ = work("asha", "begin\ndone 6\nbegin\n")
+    _ = work("bala", "begin\n")
+    scene()
+  })
+}
+
+test "households of someone else's lane are credited to whoever served them" with scenarios {
+  with_households_left(() => {
+    expect work("bala", "also 3 first\n").lines()[1] == "Served in First: 9 of 10."
+    expect [credit("asha"), credit("bala")] == ["6 6 0 1 30", "3 0 3 0 5"]
+    expect run_command("lanes day").stdout.contains("\nasha,First,10,asha,done,9,")
+  })
+}
+
+test "an also that's refused says why, and changes nothing" with scenarios {
+  with_households_left(() => {
+    saved = read_file("day/routes/asha.json")
+    (line, told) = each(
+      ("also 5 First", "No: that lane doesn't have that many left to serve."),
+      ("also 100000 First", "No: that lane doesn't have that many left to serve."),
+      ("also 11 Second", "No: that lane isn't finished."),
+      ("also 1 Third", "No: that lane isn't finished."),
+      ("also 1 Firs", "No: there's no such lane."),
+      ("also 1 First Second", "No: there's no such lane."),
+      ("also 100001 First", usage),
+      ("also -1 First", usage),
+      ("also 1.5 First", usage),
+      ("also First", usage),
+      ("also 1  ", usage),
+      ("also", usage),
+    )
+    expect work(each("asha", "bala"), line).lines()[1] == told
+    expect read_file("day/routes/asha.json") == saved
+  })
+}
+
+test "a lane's name may be typed in any case and spacing, in any script" with scenarios {
+  (planned, typed) = each(
+    ("École  Road", "\tÉCOLE road "),
+    ("école", "E\u{301}cole"),
+    ("तांबट आळी", "तांबट   आळी"),
+    ("12", "12"),
+  )
+  with_plan(() => {
+    write_file("plan/routes/bala.csv", short_route.replace("Market", planned))
+    expect run_command("open day plan").exit_code == 0
+    expect work("bala", "begin\ndone 0\n ALSO  2 {typed}\r\n")
+      .contains("\nServed in {planned}: 2 of 5.\n")
+  })
+}
+
+test "a damaged route matters to an also only if no other has the lane" with scenarios {
+  with_plan(() => {
+    write_file("plan/routes/chhaya.csv", "lane,households,kg,x,y\nTemple,9,10,180,0")
+    expect run_command("open day plan").exit_code == 0
+    _ = work("asha", "begin\n")
+    _ = work("chhaya", "begin\ndone 1\n")
+
+    // Bala's file is read before Chhaya's, and may even be a copy of it.
+    chhayas = read_file("day/routes/chhaya.json") else panic("the day is open")
+    write_file("day/routes/bala.json", each("junk\n", chhayas))
+    expect work("asha", "also 2 Temple\n").contains("Served in Temple: 3 of 9.")
+    expect read_file("day/routes/chhaya.json") != chhayas
+
+    result = run_command("work day asha", input: "also 1 Market\ndone\n")
+    expect result.stdout.lines()[1] == "No: there's no such lane in the routes that could be read."
+    expect result.stdout.contains("Next: Second") and result.exit_code == 1
+    expect result.stderr.starts_with("rounds: passing over a route: ")
   })
 }

@@ -111,7 +111,7 @@ pub fn read(folder: Path, now: Moment) -> Map<Text, Route> {
 
     var lanes = List<Lane>()
     for line in read_rows<LaneRow>("{folder}/routes/{name}.csv") {
-      key = unicode.name_key(line.lane.words().list().join(" "))
+      key = ward.lane_key(line.lane)
       if lane_owners.get(key) is some(other) {
         fail error.other("the lane {line.lane} is listed twice: for {other} and for {name}")
       }

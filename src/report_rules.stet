@@ -41,28 +41,22 @@ pub spec fn count_of(visit: Visit) -> Int {
   visit.households + visit.revisits.sum(revisit => revisit.households)
 }
 
-// The finished lane has gained this revisit, which brings its count to `served`. Nothing else has
-// changed.
-pub spec fn has_revisited(
-  was: Route,
-  now: Route,
-  lane: Int,
-  revisit: Revisit,
-  served: Int,
-) -> Bool {
-  any index in 0..was.stretches.size {
-    changes_only(was, now, index)
-      and gains_revisit(was.stretches[index], now.stretches[index], lane, revisit, served)
+// The lane is finished, and this many of its households have been served.
+pub spec fn has_count(current: Route, lane: Int, served: Int) -> Bool {
+  any stretch in current.stretches {
+    stretch.visits.get(lane - stretch.first) is some(visit) and count_of(visit) == served
   }
 }
 
-spec fn gains_revisit(
-  was: Stretch,
-  now: Stretch,
-  lane: Int,
-  revisit: Revisit,
-  served: Int,
-) -> Bool {
+// The finished lane has gained this revisit, and nothing else has changed.
+pub spec fn has_revisited(was: Route, now: Route, lane: Int, revisit: Revisit) -> Bool {
+  any index in 0..was.stretches.size {
+    changes_only(was, now, index)
+      and gains_revisit(was.stretches[index], now.stretches[index], lane, revisit)
+  }
+}
+
+spec fn gains_revisit(was: Stretch, now: Stretch, lane: Int, revisit: Revisit) -> Bool {
   at = lane - was.first
   if not (0 <= at < was.visits.size and now.visits.size == was.visits.size) { return false }
   (before, after) = (was.visits[at], now.visits[at])
@@ -70,7 +64,6 @@ spec fn gains_revisit(
     and (every i in 0..was.visits.size { i == at or now.visits[i] == was.visits[i] })
     and after == Visit { ..before, revisits: after.revisits }
     and after.revisits == before.revisits + [revisit]
-    and served == count_of(before) + revisit.households
 }
 
 // The cart holds what its collector says, and nothing else has changed.

@@ -123,6 +123,8 @@ pub table Refusal | message: Str {
   not_serving     | "you haven't begun a lane"
   too_many        | "the lane doesn't have that many households"
   overloaded      | "your cart doesn't hold that much"
+  no_such_lane    | "there's no such lane"
+  lane_unreadable | "there's no such lane in the routes that could be read"
   not_finished    | "that lane isn't finished"
   too_many_more   | "that lane doesn't have that many left to serve"
 }
@@ -153,6 +155,11 @@ pub fn Route.planned_collector(self) -> read Collector { @stretches[0].worker.co
 // The lane that the stretch's collector is in, or else the one to go to.
 pub fn Route.next_lane(self, stretch: Stretch) -> read Lane? {
   if stretch.has_work() { @lanes[stretch.first_unfinished()] } else { none }
+}
+
+pub fn Route.find_lane(self, name: Str) -> Size? {
+  key = ward.lane_key(name)
+  @lanes.find_where(lane => ward.lane_key(lane.name) == key)
 }
 
 pub fn Route.begin(edit self, index: Size, now: Moment) {
@@ -201,7 +208,8 @@ pub fn Route.revisit(edit self, lane: Size, revisit: Revisit) -> Int {
       and count_of(visit) + revisit.households <= @lanes[lane].households
   }
 
-  claim if fails { self == old self } else { has_revisited(old self, self, lane, revisit, result) }
+  claim if fails { self == old self } else { has_revisited(old self, self, lane, revisit) }
+  claim if succeeds { has_count(self, lane, result) }
 
   index = @stretches.find_where(stretch => stretch.first <= lane < stretch.first_unfinished())
     else fail Refusal.not_finished

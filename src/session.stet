@@ -8,19 +8,21 @@ import tasks
 import ./day
 import ./route { Refusal }
 import ./shift { Report, Shift }
-import ./ward { Households, Kilograms, ShiftMinutes }
+import ./ward { Households, Kilograms, MoreHouseholds, ShiftMinutes }
 import ./wording
 
-const usage = "type begin, done, done HOUSEHOLDS, cart KG, empty, stay MINUTES, look or quit"
+const usage = "type begin, done, done HOUSEHOLDS, also HOUSEHOLDS LANE, cart KG, empty, stay MINUTES, look or quit"
 
-type Request = report(Report) | look | quit
+type Request = report(Report) | also(MoreHouseholds, lane: Text) | look | quit
 
 fn parse(line: [u8]) -> Request? {
   text = (try line.utf8()).lower_ascii()
-  match text.words().list() {
+  words = text.words().list()
+  match words {
     ["begin"] => :report(:begin)
     ["done"] => :report(:done(none))
     ["done", count] => :report(:done(try Households.of(try count.to_int())))
+    ["also", count, _, ..] => :also(try MoreHouseholds.of(try count.to_int()), words[2..].join(" "))
     ["cart", kg] => :report(:cart(try Kilograms.of(try kg.to_int())))
     ["empty"] => :report(:cart(0))
     ["stay", minutes] => :report(:stay(try ShiftMinutes.of(try minutes.to_int())))
@@ -66,7 +68,14 @@ fn refuse(edit mine: Shift, reason: Str) {
 // Returns false if the collector is leaving.
 fn answer(edit mine: Shift, line: [u8]) -> Bool {
   // A line that's refused changes nothing.
-  claim if parse returned none or Shift.report failed Refusal(_) { day.Day.save never called }
+  claim if parse returned none
+      or Shift.report failed Refusal(_)
+      or Shift.revisit failed Refusal(_) {
+    day.Day.save never called
+  }
+
+  // A collector is told only a count that has been saved.
+  claim before wording.new_count(lane, served) { Shift.revisit returned ((lane, served)) }
 
   match parse(line) {
     some(:report(report)) => {
@@ -76,6 +85,14 @@ fn answer(edit mine: Shift, line: [u8]) -> Bool {
       }
 
       if report is :stay(minutes) { say("Your shift ends in {minutes} min.") }
+    }
+    some(:also(households, lane_name)) => {
+      (lane, served) = mine.revisit(lane_name, households) catch Refusal(why) {
+        refuse(edit mine, why.message)
+        return true
+      }
+
+      say(wording.new_count(lane, served))
     }
     some(:look) => {}
     some(:quit) => return false

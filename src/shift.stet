@@ -2,10 +2,11 @@
 part start_rules
 
 import error
+import system
 import ./day { Day, Duty, StillLocked }
-import ./route { Offer, Route, Stretch, Worker }
+import ./route { Offer, Refusal, Revisit, Route, Stretch, Worker }
 import ./turns
-import ./ward { Households, Kilograms, ShiftMinutes }
+import ./ward { Households, Kilograms, Lane, MoreHouseholds, ShiftMinutes }
 
 // A lock is held for one save. A helper who has waited this long tries the next route.
 const patience = 2s
@@ -185,6 +186,67 @@ pub fn Shift.report(edit self, report: Report) {
       :stay(minutes) => locked.set_shift_end(@index, @day.now() + minutes * 1m)
     }
   })
+}
+
+// Reports more households of a finished lane, on any route, and returns the lane and its new count.
+// Fails with a `route.Refusal` if there's no such lane, or the report doesn't suit it.
+pub fn Shift.revisit(edit self, lane_name: Str, households: MoreHouseholds) -> (Lane, Int) {
+  spec made = Revisit { by_name: old @name, households }
+
+  // What's saved is just what this collector reported, in their name, against the lane they named.
+  claim before Day.save(_, route_name, now, _) {
+    last Day.load(_, route_name) returned was
+      and last Route.find_lane(was, lane_name) returned some(lane)
+      and route.has_revisited(was, now, lane, made)
+  }
+
+  // The count that they're told has been saved.
+  claim if succeeds {
+    last Day.save(_, _, now, _) returned _
+      and last Route.find_lane(_, lane_name) returned some(lane)
+      and now.lanes.get(lane) == result.0
+      and route.has_count(now, lane, result.1)
+  }
+
+  // It saves once at most, and doesn't hide a save that failed.
+  claim before Day.save(_, _, _, _) { Day.save never called }
+  claim if succeeds { Day.save never failed }
+  claim if fails Refusal { Day.save never called }
+
+  route_name = @find_route_of(lane_name)
+  var lane: Size = 0, served = 0
+  saved = @day.change(route_name, forever, (edit locked) => {
+    lane = locked.find_lane(lane_name) else fail Refusal.no_such_lane
+    served = locked.revisit(lane, Revisit { by_name: @name, households })
+  })
+
+  (saved.lanes[lane], served)
+}
+
+// This needs no lock, since a lane never leaves its route. No two lanes of a day share a name, so a
+// route that can't be read matters only if no other has the lane.
+fn Shift.find_route_of(edit self, lane_name: Str) -> Text {
+  var failures = List<Text>()
+  for name in [@route_name] + @day.crew().filter(other => other != @route_name) {
+    loaded = {
+      found = @day.load(name)
+      check_holder(found, 0, name)
+      found
+    } catch e {
+      failures.push("{e}")
+      continue
+    }
+
+    if loaded.find_lane(lane_name) is not none { return name }
+  }
+
+  if failures.is_empty() { fail Refusal.no_such_lane }
+  for failure in failures {
+    Log.line("rounds: passing over a route: {system.unquoted_line(failure)}")
+  }
+
+  @has_met_unreadable_route = true
+  fail Refusal.lane_unreadable
 }
 
 pub fn Shift.refresh(edit self) {

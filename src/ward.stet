@@ -1,4 +1,5 @@
 // Lanes, the collectors who serve them, and how long the work is expected to take.
+import unicode
 
 // The upper bounds are far beyond any real round. They keep the estimates from overflowing.
 pub type Households = Int where 0 <= it <= 100_000
@@ -16,6 +17,9 @@ pub data Place { x: Coordinate, y: Coordinate }
 
 // A collector enters and leaves a lane at its `place`. `kg` is the load that's expected there.
 pub data Lane { name: Text, households: Households, kg: Kilograms, place: Place }
+
+// Two names mean the same lane if they differ only in case or in extra spaces.
+pub fn lane_key(name: Str) -> Text { unicode.name_key(name.words().list().join(" ")) }
 
 pub data Collector {
   name: Text,

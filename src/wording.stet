@@ -28,6 +28,10 @@ pub fn search(outcome: Search, current: Route, stretch: Stretch) -> Text {
   }
 }
 
+pub fn new_count(lane: Lane, served: Int) -> Text {
+  "Served in {lane.name}: {served} of {lane.households}."
+}
+
 pub fn loss(current: Route, taken: Stretch) -> Text {
   "{taken.worker.collector.name} took {taken_lanes(current, taken)}, from you."
 }
