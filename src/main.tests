@@ -3,8 +3,8 @@ import sim
 import tasks
 import unix { Watch }
 import server/scenarios {
-  CommandResult, HostProcess, becomes_true, check_all_or_nothing, main_host, read_file, run_command,
-  start_command, wait, write_file,
+  CommandResult, HostProcess, becomes_true, check_all_or_nothing, check_concurrent, main_host,
+  read_file, run_command, start_command, wait, write_file,
 }
 
 // Everyone takes a minute for each household, and a second for each metre.
@@ -860,11 +860,15 @@ type Who = asha | bala | chhaya
 type HomeCount = Int where 0 <= it <= 11
 type Weight = Int where 0 <= it <= 101
 type Minutes = Int where 0 <= it <= 60
+type LaneNumber = Int where 0 <= it <= 4
+type Latecomers = Int where 1 <= it <= 4
 
 type Action =
   | begin
   | done(HomeCount)
   | serve_lane
+  | serve_few(Latecomers)
+  | also(Latecomers, LaneNumber)
   | cart(Weight)
   | stay(Minutes)
   | dawdle(Minutes)
@@ -882,7 +886,7 @@ data ModelLane {
   x: Int,
   holder: Who,
   state: LaneState = :waiting,
-  served: Int = 0,
+  served: [Int; 3] = [0; 3],  // By each collector.
 }
 
 data Model {
@@ -948,6 +952,14 @@ fn Model.report(edit self, who: Who, line: Str, now: Moment) -> Bool {
   (word, rest) = line.cut(' ')
   number = rest?.to_int()
   if word == "look" { return true }
+  if line.words().list() is ["also", count, name] {
+    more = count.to_int() else panic("the model types a number")
+    edit named = @lanes.first_where(lane => lane.name == name) else return false
+    if named.state != :done or named.served.sum() + more > named.households { return false }
+    named.served[Int(who)] += more
+    return true
+  }
+
   if word == "stay" and number is some(minutes) {
     @shift_ends[Int(who)] = now + minutes * 1m
     return true
@@ -966,7 +978,7 @@ fn Model.report(edit self, who: Who, line: Str, now: Moment) -> Bool {
   } else {
     served = number else lane.households
     if lane.state != :begun or served > lane.households { return false }
-    (lane.state, lane.served, load) = (:done, served, min(load + lane.kg, 100))
+    (lane.state, lane.served[Int(who)], load) = (:done, served, min(load + lane.kg, 100))
   }
 
   @set_out[Int(who)] = now
@@ -999,12 +1011,24 @@ fn Model.check_position(self, who: Who, told: Str, now: Moment) {
     == model_span(@late_lanes(who, now))
 }
 
-fn model_credit(lanes: [ModelLane]) -> Text {
-  served = lanes.sum(lane => lane.served)
-  for_others = lanes.filter(lane => lane.holder != lane.route).sum(lane => lane.served)
-  called_at = lanes.filter(lane => lane.state == :done).sum(lane => lane.households)
-  unserved = lanes.sum(lane => lane.households) - called_at
-  "{served} {served - for_others} {for_others} {called_at - served} {unserved}"
+// The row of the record for these collectors together.
+fn Model.credit(self, names: [Who]) -> Text {
+  var own = 0, for_others = 0, nobody_home = 0, unserved = 0
+  for who in names {
+    for lane in @lanes {
+      if lane.route == who {
+        own += lane.served[Int(who)]
+      } else {
+        for_others += lane.served[Int(who)]
+      }
+
+      if lane.holder != who { continue }
+      left = lane.households - lane.served.sum()
+      if lane.state == :done { nobody_home += left } else { unserved += left }
+    }
+  }
+
+  "{own + for_others} {own} {for_others} {nobody_home} {unserved}"
 }
 
 fn squeezed_lines(command: Str) -> List<Text> {
@@ -1015,15 +1039,14 @@ fn Model.check_reports(self, is_on_duty: [Bool]) {
   expect run_command("lanes day").stdout.lines()[1..].map(row => "{row.cut_last(',').0}")
     == @lanes.map(lane => {
       ModelLane { route, name, households, holder, state, served, .. } = lane
-      "{route.name},{name},{households},{holder.name},{state.name},{served}"
+      "{route.name},{name},{households},{holder.name},{state.name},{served.sum()}"
     })
 
   record = squeezed_lines("record day")
-  expect record[4] == "(all) {model_credit(@lanes)}"
+  expect record[4] == "(all) {@credit(Who.all)}"
   status = squeezed_lines("status day")
   for who in Who.all {
-    expect record[1 + Int(who)]
-      == "{who.name} {model_credit(@lanes.filter(lane => lane.holder == who))}"
+    expect record[1 + Int(who)] == "{who.name} {@credit([who])}"
 
     // The status has a row for each stretch with work left, so a collector has one at most.
     rows = status[1..].filter(row => row.words().get(1) == who.name)
@@ -1067,6 +1090,8 @@ fn play(steps: [(Who, Action)]) -> Model {
       :begin => ["begin"]
       :done(count) => ["done {count}"]
       :serve_lane => ["begin", "done"]
+      :serve_few(count) => ["begin", "done {count}"]
+      :also(count, lane) => ["also {count} {model.lanes[lane].name}"]
       :cart(kg) => ["cart {kg}"]
       :stay(minutes) => ["stay {minutes}"]
       :look => ["look"]
@@ -1122,6 +1147,25 @@ test "a new process carries on with the latest of several stretches" with scenar
       (:chhaya, :begin),
       (:chhaya, :done(7)),
     ])
+  })
+}
+
+test "an owner and a helper add to each other's lanes, as the model has it" with scenarios {
+  with_plan(() => {
+    model = play([
+      (:asha, :serve_few(2)),
+      (:bala, :serve_few(1)),
+      (:bala, :serve_few(3)),
+      (:asha, :also(2, 4)),
+      (:bala, :also(4, 0)),
+      (:bala, :go_home),
+      (:asha, :also(1, 2)),
+      (:bala, :also(2, 2)),
+      (:bala, :also(3, 4)),
+      (:chhaya, :also(2, 4)),
+    ])
+
+    expect model.lanes.map(lane => lane.served.sum()) == [6, 0, 6, 0, 5]
   })
 }
 
@@ -1596,5 +1640,65 @@ test "a damaged route matters to an also only if no other has the lane" with sce
     expect result.stdout.lines()[1] == "No: there's no such lane in the routes that could be read."
     expect result.stdout.contains("Next: Second") and result.exit_code == 1
     expect result.stderr.starts_with("rounds: passing over a route: ")
+  })
+}
+
+fn firsts_count() -> Text {
+  row = run_command("lanes day").stdout.lines()[1]
+  row.split(',').get(5) else panic("a lane's row has its count")
+}
+
+test "whatever fails, a count that was told lasts, and nothing else changes" with scenarios {
+  set_time_limit(120s)
+  with_households_left(() => {
+    (name, status) = (each("asha", "bala"), run_command("status day").stdout)
+    told = simulate(() => run_command("work day {name}", input: "also 1 First\n")).stdout
+    scenarios.power_loss()
+    expect firsts_count() == "7" or (firsts_count() == "6" and not told.contains("Served in"))
+    expect run_command("status day").stdout == status
+  })
+}
+
+test "two collectors can't both be credited with a lane's last households" with scenarios {
+  set_time_limit(120s)
+  with_households_left(() => {
+    typed = "also 3 First\n"
+    check_concurrent(
+      "work day asha",
+      "work day bala",
+      reads: ["record day"],
+      first_input: typed,
+      second_input: typed,
+    )
+  })
+}
+
+test "an also and another change to its route both last, wherever either is paused" with scenarios {
+  set_time_limit(120s)
+  with_households_left(() => {
+    adder = ("bala", "also 3 First\n")
+    (rival, row) = each((("asha", "done\n"), "16 16 0 1 20"), (("chhaya", ""), "0 0 0 0 20"))
+    (paused, other) = each((adder, rival), (rival, adder))
+    operation = each(1..=80)
+    (_, second) = sim.pause_at_file_operation(
+      operation,
+      1s,  // Within a helper's patience.
+      () => work(paused.0, paused.1),
+      _ => work(other.0, other.1),
+    )
+
+    if operation == 80 { expect second is none }  // So no operation was left out.
+    if second is none { _ = work(other.0, other.1) }
+    expect firsts_count() == "9" and credit("bala") == "3 0 3 0 5" and credit(rival.0) == row
+  })
+}
+
+test "a route file with more revisits than a lane has households is refused" with scenarios {
+  with_households_left(() => {
+    _ = work("asha", "also 4 First\n")
+    saved = read_file("day/routes/asha.json") else panic("the day is open")
+    write_file("day/routes/asha.json", saved.replace(`"households":4}`, `"households":5}`))
+    result = run_command("record day")
+    expect result.exit_code == 1 and result.stderr.contains("is damaged: breaks a rule")
   })
 }

@@ -208,3 +208,21 @@ test "a rehearsal that's left running credits nothing to a real day of the same 
   expect day.open("day").load_all() == fresh
   expect is_stopped
 }
+
+test "a revisit waits for its route's lock for as long as it takes" {
+  var dev = open_day_for_dev(), bala = start(day.open("day"), "bala")
+  bala.report(:begin)
+  bala.report(:done(2))
+  lock = io.open_to_write("day/locks/bala.route")
+  lock.lock()
+  began = Clock.now()
+  ((_, served), _) = tasks.all(
+    () => dev.revisit("Lane 100", 3),
+    () => {
+      _ = tasks.sleep(1h)
+      lock.unlock()
+    },
+  )
+
+  expect served == 5 and Clock.now() - began >= 1h
+}
