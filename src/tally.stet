@@ -45,7 +45,15 @@ fn Tally.add_revisits(edit self, route: Route, revisits: [Revisit]) {
     }
   }
 
-  for revisit in revisits {
+  for done, revisit in revisits {
+    invariant every name: Text {
+      every column: Column {
+        cell(self, name, column)
+          == cell(old self, name, column)
+            + credited(route, name, revisited_by(revisits[..done], name), column)
+      }
+    }
+
     Revisit { by_name, households } = revisit
     @by_name.get_or_insert(by_name, Credit {}).add_served(route, by_name, households)
     @total.add_served(route, by_name, households)
@@ -65,7 +73,24 @@ fn Tally.add_stretch(edit self, route: Route, stretch: Stretch) {
 
   @by_name.get_or_insert(stretch.worker.collector.name, Credit {}).add(route, stretch)
   @total.add(route, stretch)
-  for visit in stretch.visits { @add_revisits(route, visit.revisits) }
+
+  spec before = self
+  for done, visit in stretch.visits {
+    invariant counted(@total)
+      == counted(before.total)
+        + stretch.visits[..done].sum(each => count_of(each))
+        - stretch.visits[..done].sum(each => each.households)
+    invariant if rows_add_up(old self) { rows_add_up(self) }
+    invariant every name: Text {
+      every column: Column {
+        revisited = stretch.visits[..done].sum(each => revisited_by(each.revisits, name))
+        cell(self, name, column)
+          == cell(before, name, column) + credited(route, name, revisited, column)
+      }
+    }
+
+    @add_revisits(route, visit.revisits)
+  }
 }
 
 fn Tally.add(edit self, route: Route) {
