@@ -47,6 +47,12 @@ claim before day.Day.save(_, name, now, _) inside day.Day.change {
         and route.is_fair_split(was, now, situation)))
 }
 
+// A save that adds to a finished lane reopens none, and leaves everyone's cart and work alone.
+claim before day.Day.save(_, name, now, _) inside day.Day.change {
+  last day.Day.load(_, name) returned was
+    and (route.keeps_visits(was, now) or route.keeps_progress(was, now))
+}
+
 // A save that failed may still have happened, so a process that has had one saves nothing more.
 claim before day.Day.save(_, _, _, _) { day.Day.save never failed }
 

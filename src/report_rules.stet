@@ -66,6 +66,23 @@ spec fn gains_revisit(was: Stretch, now: Stretch, lane: Int, revisit: Revisit) -
     and after.revisits == before.revisits + [revisit]
 }
 
+// Every lane that was finished is recorded just as it was.
+pub spec fn keeps_visits(was: Route, now: Route) -> Bool {
+  now.stretches.size >= was.stretches.size and every index, stretch in was.stretches {
+    every i, visit in stretch.visits { now.stretches[index].visits.get(i) == visit }
+  }
+}
+
+// Everyone has the same cart, place and times, and the same lanes finished, begun and waiting.
+pub spec fn keeps_progress(was: Route, now: Route) -> Bool {
+  keeps_boundaries(was, now) and every index, before in was.stretches {
+    after = now.stretches[index]
+    after.worker == before.worker
+      and after.visits.size == before.visits.size
+      and after.is_serving == before.is_serving
+  }
+}
+
 // The cart holds what its collector says, and nothing else has changed.
 pub spec fn has_set_load(was: Route, now: Route, index: Int, load: Kilograms) -> Bool {
   if not changes_only(was, now, index) { return false }
