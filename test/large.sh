@@ -27,6 +27,13 @@ printf 'begin\ndone\n' | "$PROGRAM" work day heavy | grep 'cart 1/1 kg'
 "$PROGRAM" record day | grep -x '(all)  *100001  *100000  *1  *0  *100959999'
 [ "$("$PROGRAM" lanes day | wc -l)" = 63501 ]
 
+# Each `also` looks through every route, and one has the largest number that may be typed.
+printf 'begin\ndone 0\n' | "$PROGRAM" work day heavy > /dev/null
+printf 'also 100000 HEAVY-2\nalso 1 nowhere\n' | "$PROGRAM" work day c1 > c1.out
+grep -x 'Served in heavy-2: 100000 of 100000.' c1.out
+grep -x "No: there's no such lane." c1.out
+"$PROGRAM" record day | grep -x 'c1  *100000  *0  *100000  *0  *300'
+
 # The heavy lanes just filled the helper's cart. With a smaller one, each of them is warned of.
 sed -i 's/^helper,100000,/helper,99999,/' plan/crew.csv
 "$PROGRAM" open tuesday plan 2> warnings

@@ -54,3 +54,22 @@ echo 'done 9' | "$PROGRAM" work day asha
 "$PROGRAM" record day > record
 grep -x 'asha  *9  *9  *0  *1  *0' record
 grep -x 'बाळा  *30  *0  *30  *0  *0' record
+
+# Two processes at once report 200 more households of a lane that has 150 left.
+printf '%s\n' lane,households,kg,x,y A,150,10,0,0 > plan/routes/asha.csv
+"$PROGRAM" open tuesday plan
+printf 'begin\ndone 0\n' | "$PROGRAM" work tuesday asha
+seq 100 | sed 's/.*/also 1 a/' > lines
+"$PROGRAM" work tuesday asha < lines > asha.out &
+owner=$!
+"$PROGRAM" work tuesday बाळा < lines > helper.out
+wait "$owner"
+owner=
+
+# Each count was told once, and each collector is credited with those that they were told.
+seq 150 | sed 's/.*/Served in A: & of 150./' | sort > counts
+grep -h '^Served' asha.out helper.out | sort | diff counts -
+ashas=$(grep -c '^Served' asha.out)
+"$PROGRAM" record tuesday > record
+grep -x "asha  *$ashas  *$ashas  *0  *0  *0" record
+grep -x "बाळा  *$((150 - ashas))  *0  *$((150 - ashas))  *0  *0" record
