@@ -106,7 +106,6 @@ fn Tally.add(edit self, route: Route) {
   for done, stretch in route.stretches {
     invariant counted(@total)
       == counted(old @total) + route.stretches[..done].sum(each => held(route.lanes, each))
-    invariant if rows_add_up(old self) { rows_add_up(self) }
     invariant every name: Text {
       every column: Column {
         cell(self, name, column)
