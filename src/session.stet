@@ -11,7 +11,8 @@ import ./shift { Report, Shift }
 import ./ward { Households, Kilograms, MoreHouseholds, ShiftMinutes }
 import ./wording
 
-const usage = "type begin, done, done HOUSEHOLDS, also HOUSEHOLDS LANE, cart KG, empty, stay MINUTES, look or quit"
+const usage = "type begin, done, done HOUSEHOLDS, also HOUSEHOLDS LANE, cart KG, empty, "
+  + "stay MINUTES, look or quit"
 
 type Request = report(Report) | also(MoreHouseholds, lane: Text) | look | quit
 
