@@ -1702,3 +1702,29 @@ test "a route file with more revisits than a lane has households is refused" wit
     expect result.exit_code == 1 and result.stderr.contains("is damaged: breaks a rule")
   })
 }
+
+// A route of `count` like lanes, all at `x`.
+fn write_like_lanes(name: Str, count: Int, households: Int, kg: Int, x: Int) {
+  rows = List.filled_by(count, at => "{name}-{at + 1},{households},{kg},{x},0\n")
+  write_file("plan/routes/{name}.csv", "lane,households,kg,x,y\n{rows.join("")}")
+}
+
+test "a helper is given a stretch, though the clock moves its boundary as they search"
+    with scenarios {
+  with_plan(() => {
+    rows: List<Str> = ["asha,150,0,0,480", "bala,150,0,0,120", "chhaya,150,300,0,480"]
+    write_file(
+      "plan/crew.csv",
+      "name,cart_kg,x,y,shift_minutes\n{each(rows, rows.reversed()).join("\n")}",
+    )
+    write_like_lanes("asha", 200, households: 1, kg: 1, x: 0)
+    write_like_lanes("bala", 0, households: 0, kg: 0, x: 0)
+    write_like_lanes("chhaya", 15, households: 20, kg: 15, x: 300)
+    expect run_command("open day plan --rehearse 600").exit_code == 0
+
+    // Each sync takes two minutes of the day, which is two of Asha's lanes.
+    scenarios.set_disk_fault(:slow(200ms))
+    told = run_command("work day bala").stdout.lines()[0]
+    expect told.starts_with("bala: Took 11") and told.ends_with("to asha-200, from asha.")
+  })
+}
