@@ -1728,3 +1728,42 @@ test "a helper is given a stretch, though the clock moves its boundary as they s
     expect told.starts_with("bala: Took 11") and told.ends_with("to asha-200, from asha.")
   })
 }
+
+// The first line from a process that's started on this day, and stays on duty.
+fn first_answer(folder: Str, name: Str) -> Text {
+  process = start_command("work {folder} {name}")
+  expect becomes_true(10s, () => process.stdout() != "")
+  process.stdout().lines()[0]
+}
+
+test "helpers who search together take the same stretches as in turn, for little more work"
+    with scenarios {
+  set_time_limit(120s)
+  with_plan(() => {
+    var rows = "name,cart_kg,x,y\n"
+    for number in 1..=40 {
+      rows.add("c{number},150,{number * 300},0\n")
+      write_like_lanes("c{number}", 3, households: 20, kg: 75, x: number * 300)
+    }
+
+    helpers = List.filled_by(12, at => "r{at}")
+    for name in helpers + ["asha", "bala", "chhaya"] {
+      rows.add("{name},150,0,0\n")
+      write_like_lanes(name, 0, households: 0, kg: 0, x: 0)
+    }
+
+    write_file("plan/crew.csv", rows)
+    for folder in ["in_turn", "together"] {
+      expect run_command("open {folder} plan").exit_code == 0
+    }
+
+    // A save takes longer than a search, so all have chosen before the first has a stretch.
+    scenarios.set_disk_fault(:slow(20ms))
+    at_first = sim.file_operations()
+    in_turn = helpers.map(name => first_answer("in_turn", name))
+    halfway = sim.file_operations()
+    together = tasks.map(helpers, name => first_answer("together", name))
+    expect together.sorted() == in_turn.sorted()
+    expect sim.file_operations() - halfway <= 2 * (halfway - at_first)
+  })
+}
