@@ -284,6 +284,10 @@ pub fn Shift.look_for_stretch(edit self) -> Search {
   claim before Day.save(_, _, _, _) { Day.save never called }
   claim if succeeds { Day.save never failed }
 
+  // However the clock and the rest of the crew move meanwhile, its work is a few reads of each
+  // route.
+  claim Day.load.calls.size <= 4 * (old self).day.crew().size
+
   var locked_routes = Set<Text>()
   loop {
     invariant Day.save never called and not @stretch().has_work()
