@@ -3,8 +3,9 @@ part start_rules
 
 import error
 import system
+import ./choice { Lead }
 import ./day { Day, Duty, StillLocked }
-import ./route { Offer, Refusal, Revisit, Route, Stretch, Worker }
+import ./route { Offer, Refusal, Revisit, Route, Situation, Stretch, Worker }
 import ./turns
 import ./ward { Households, Kilograms, Lane, MoreHouseholds, ShiftMinutes }
 
@@ -266,16 +267,21 @@ pub fn Shift.take_losses(edit self) -> List<Stretch> {
   losses
 }
 
+// Where routes give different reasons for having no stretch, the first of these is told.
 pub type Search =
   | taken
-  | needs_room  // There would be a stretch to take once the cart was emptied.
-  | needs_time  // There would be one if the cart were empty and the shift had no end.
   | locked_out  // There may be one, but its route stayed locked.
+  | needs_room  // There would be a stretch to take once the cart was emptied.
   | unreadable  // There may be one in a route that couldn't be read.
+  | needs_time  // There would be one if the cart were empty and the shift had no end.
   | nothing
 
-// Looks through the routes without locking them, and then settles with the most promising owner.
-// If that offer has changed meanwhile, it looks through them again.
+fn first_of(a: Search, b: Search) -> Search {
+  if Int(a) <= Int(b) { a } else { b }
+}
+
+// Looks through the routes once without locking them, and then settles with the most promising
+// owner. If that offer has fallen behind another meanwhile, it goes on to that one.
 pub fn Shift.look_for_stretch(edit self) -> Search {
   // A stretch never grows, so one that's finished in an old copy of the route is still finished.
   require not @stretch().has_work()
@@ -288,51 +294,60 @@ pub fn Shift.look_for_stretch(edit self) -> Search {
   // route.
   claim Day.load.calls.size <= 4 * (old self).day.crew().size
 
-  var locked_routes = Set<Text>()
-  loop {
+  var (leads, otherwise) = @survey()
+  while leads.find_min_by(lead => lead.rank()) is some(best) {
     invariant Day.save never called and not @stretch().has_work()
+    invariant Day.load.calls.size + leads.sum(lead => choice.tries_left(lead))
+      <= 4 * (old self).day.crew().size
 
-    (best, otherwise) = @survey(locked_routes)
-    (name, offer) = best else return if locked_routes.is_empty() { otherwise } else { :locked_out }
-    is_taken = @settle(name, offer) catch StillLocked(_) {
-      _ = locked_routes.add(name)
-      false
+    chosen = leads.remove(best)
+    runner_up = leads.min_by(lead => lead.rank())
+    settlement = @settle(chosen, runner_up) catch StillLocked(_) { Settlement.lacks(:locked_out) }
+    match settlement {
+      :taken => return :taken
+      :passed_over(offer) => leads.push(Lead { ..chosen, offer, was_passed_over: true })
+      :lacks(reason) => otherwise = first_of(otherwise, reason)
     }
-
-    if is_taken { return :taken }
   }
+
+  otherwise
 }
 
-// The best offer with its route's name, and what to tell the collector if there's none.
-fn Shift.survey(edit self, left_out: Set<Text>) -> ((Text, Offer)?, Search) {
+// The routes that have an offer, and what to tell the collector of the others.
+fn Shift.survey(edit self) -> (List<Lead>, Search) {
   helper = @stretch().worker
-  var offers = List<(Text, Offer)>(), otherwise = Search.nothing
-  for name in @day.crew() {
-    if left_out.has(name) { continue }
-    loaded = @day.load(name) catch e {
+  var leads = List<Lead>(), otherwise = Search.nothing
+  for position, route_name in @day.crew() {
+    loaded = @day.load(route_name) catch e {
       Log.line("rounds: passing over a route: {e}")
       @has_met_unreadable_route = true
-      if otherwise is :nothing | :needs_time { otherwise = :unreadable }
+      otherwise = first_of(otherwise, :unreadable)
       continue
     }
 
     situation = @day.situation(loaded)
     if loaded.best_offer(helper, situation) is some(offer) {
-      offers.push((name, offer))
-    } else if loaded.best_offer(helper.unloaded(), situation) is not none {
-      otherwise = :needs_room
-    } else if otherwise is :nothing and helper.shift_end is not none {
-      unhindered = Worker { ..helper, load: 0, shift_end: none }
-      if loaded.best_offer(unhindered, situation) is not none { otherwise = :needs_time }
+      leads.push(Lead { route_name, position, offer })
+    } else {
+      otherwise = first_of(otherwise, why_no_offer(loaded, helper, situation))
     }
   }
 
-  (offers.min_by(((_, offer)) => offer.rank()), otherwise)
+  (leads, otherwise)
 }
 
-// The owner or another helper may have got to the lock first, so the boundary is worked out afresh.
-// If it's no longer the one that was `seen`, this takes nothing, since another route may be better.
-fn Shift.settle(edit self, route_name: Str, seen: Offer) -> Bool {
+fn why_no_offer(current: Route, helper: Worker, situation: Situation) -> Search {
+  if current.best_offer(helper.unloaded(), situation) is not none { return :needs_room }
+  if helper.shift_end is none { return :nothing }
+  unhindered = Worker { ..helper, load: 0, shift_end: none }
+  if current.best_offer(unhindered, situation) is none { :nothing } else { :needs_time }
+}
+
+type Settlement = taken | passed_over(Offer) | lacks(Search)
+
+// The clock, the owner or another helper may have moved first, so the boundary is worked out
+// afresh.
+fn Shift.settle(edit self, chosen: Lead, runner_up: Lead?) -> Settlement {
   proved require not @stretch().has_work()
 
   // A stretch goes only to this collector, with the load, place and shift of their finished one.
@@ -342,24 +357,26 @@ fn Shift.settle(edit self, route_name: Str, seen: Offer) -> Bool {
       and route.carries_over((old self).stretch().worker, now)
   }
 
-  // It's the stretch that they chose, from an owner who's still absent, short of time or neither.
+  // It's from the route that they chose, on terms that they accept.
   claim before Day.save(_, name, now, _) {
-    name == route_name
+    name == chosen.route_name
+      and last Route.split returned some(offer)
+      and chosen.accepts(offer, runner_up)
       and now.stretches.last() is some(given)
-      and (given.first, given.end) == (seen.cut, seen.end)
-      and given.handover?.was_owner_absent == seen.is_owner_absent
-      and given.handover?.was_owner_short_of_time == seen.is_owner_short_of_time
+      and (given.first, given.end) == (offer.cut, offer.end)
+      and given.handover?.was_owner_absent == offer.is_owner_absent
+      and given.handover?.was_owner_short_of_time == offer.is_owner_short_of_time
   }
 
   // From then on, the process follows the new stretch, and the route's earlier splits aren't news.
-  claim if succeeds and result {
+  claim if succeeds and result is :taken {
     Day.save(name: @route_name, changed: @route) returned _
       and @index == @route.stretches.size - 1
       and @stretches_seen == @route.stretches.size
   }
 
   // Otherwise nothing has changed, unless a file failed, which ends the process.
-  claim if fails StillLocked or (succeeds and not result) {
+  claim if fails StillLocked or (succeeds and result is not :taken) {
     Day.save never called
       and @route_name == old @route_name
       and @index == old @index
@@ -375,17 +392,20 @@ fn Shift.settle(edit self, route_name: Str, seen: Offer) -> Bool {
 
   @day.sync_routes()
   helper = @stretch().worker
-  var is_taken = false
-  settled = @day.change(route_name, patience, (edit locked) => {
+  var settlement = Settlement.taken
+  settled = @day.change(chosen.route_name, patience, (edit locked) => {
+    situation = @day.situation(locked)
     var divided = copy locked
-    is_taken =
-      divided.split(helper, @day.situation(locked)) is some(offer) and offer.has_terms_of(seen)
-    if is_taken { locked = divided }
+    match divided.split(helper, situation) {
+      some(offer) if chosen.accepts(offer, runner_up) => locked = divided
+      some(offer) => settlement = :passed_over(offer)
+      none => settlement = :lacks(why_no_offer(locked, helper, situation))
+    }
   })
 
-  if not is_taken { return false }
+  if settlement is not :taken { return settlement }
 
-  (@route_name, @index, @route) = (route_name, settled.stretches.size - 1, settled)
+  (@route_name, @index, @route) = (chosen.route_name, settled.stretches.size - 1, settled)
   @stretches_seen = @route.stretches.size
-  true
+  :taken
 }

@@ -29,12 +29,13 @@ test "a power cut can't give back a lost stretch to someone who has taken anothe
   open_day()
   var bala = start(day.open("day"), "bala"), chhaya = start(day.open("day"), "chhaya")
 
-  (some((_, offer)), _) = chhaya.survey(Set.of(["asha"])) else panic("Bala's lane is on offer")
+  (leads, _) = chhaya.survey()
+  balas = leads.first_where(lead => lead.route_name == "bala") else panic("his lane is on offer")
 
   // At one of these, Chhaya's process ends with her split in the file, but not yet synced.
   failing_change = each(0..=8)
   Fs.failing_changes = [failing_change]
-  is_settled = chhaya.settle("bala", offer) catch _ { false }
+  is_settled = (chhaya.settle(balas, none) is :taken) catch _ { false }
   if failing_change == 8 { expect not Fs.failing_changes.is_empty() }  // So none was left out.
   Fs.failing_changes = []
   bala.refresh()

@@ -24,16 +24,11 @@ pub data Offer {
 }
 
 // Nobody else is going to serve these lanes today, or not all of them.
-fn Offer.is_urgent(self) -> Bool { @is_owner_absent or @is_owner_short_of_time }
+pub fn Offer.is_urgent(self) -> Bool { @is_owner_absent or @is_owner_short_of_time }
 
 // Lower is better.
 pub fn Offer.rank(self) -> (Bool, Int) {
   if @is_urgent() { (false, @metres_away) } else { (true, -@seconds_saved) }
-}
-
-// Whether two offers on one route differ only in the time saved, which changes by the second.
-pub fn Offer.has_terms_of(self, other: Offer) -> Bool {
-  Offer { ..self, seconds_saved: other.seconds_saved } == other
 }
 
 // Whether work that takes `seconds` from `start` is done by the end of the shift. Estimates are in
