@@ -24,6 +24,7 @@
 13. The end of a shift never takes a begun lane from me, or stops me from reporting it.
 14. Once I'm told "Served in", the new count lasts, however I restart.
 15. `also` never reopens a finished lane, or changes what's recorded in my cart.
+16. If an unlocked route has a stretch for me all through my search, I'm given a stretch.
 
 ## Other rules
 - A collector whose process isn't running is absent, with no grace period, and is estimated to come
@@ -33,7 +34,11 @@
 - A begun lane stays with whoever began it, even if they go home. Nobody else can report it.
 - A helper goes first to the nearest stretch of an owner who's absent or has late lanes, and
   otherwise to the one that brings its pair's finish forward the most. Any gain counts, even a
-  second. If that stretch has changed by the time they hold its lock, they look at the routes again.
+  second.
+- A search reads every route once, and the choice goes by the routes as they were last read. A
+  helper takes what the chosen route offers once they hold its lock, unless that has fallen behind
+  the next best. If they then come back to that route, they pass it over again only if it no longer
+  has a stretch for them from an owner who's absent or has late lanes.
 - Of the boundaries that the helper's cart and shift allow, it goes where the pair would finish
   earliest. On a tie, the helper takes less.
 - Estimates are in whole seconds, so a finish that's less than a second after the end of a shift is

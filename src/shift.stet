@@ -1,5 +1,5 @@
 // What one collector's process does to the day's files.
-part start_rules
+part search_rules, start_rules
 
 import error
 import system
@@ -294,11 +294,24 @@ pub fn Shift.look_for_stretch(edit self) -> Search {
   // route.
   claim Day.load.calls.size <= 4 * (old self).day.crew().size
 
+  // It gives up only once every route has been ruled out.
+  spec helper = (old self).stretch().worker
+  claim if succeeds {
+    Day.save returned _
+      or every name in (old self).day.crew() { is_ruled_out(name, helper) or was_turned_away(name) }
+  }
+
   var (leads, otherwise) = @survey()
   while leads.find_min_by(lead => lead.rank()) is some(best) {
     invariant Day.save never called and not @stretch().has_work()
     invariant Day.load.calls.size + leads.sum(lead => choice.tries_left(lead))
       <= 4 * (old self).day.crew().size
+
+    invariant every name in (old self).day.crew() {
+      is_ruled_out(name, helper)
+        or was_turned_away(name)
+        or leads.any(lead => lead.route_name == name)
+    }
 
     chosen = leads.remove(best)
     runner_up = leads.min_by(lead => lead.rank())
@@ -318,6 +331,10 @@ fn Shift.survey(edit self) -> (List<Lead>, Search) {
   helper = @stretch().worker
   var leads = List<Lead>(), otherwise = Search.nothing
   for position, route_name in @day.crew() {
+    invariant every name in @day.crew()[..position] {
+      is_ruled_out(name, helper) or leads.any(lead => lead.route_name == name)
+    }
+
     loaded = @day.load(route_name) catch e {
       Log.line("rounds: passing over a route: {e}")
       @has_met_unreadable_route = true
@@ -337,6 +354,8 @@ fn Shift.survey(edit self) -> (List<Lead>, Search) {
 }
 
 fn why_no_offer(current: Route, helper: Worker, situation: Situation) -> Search {
+  proved require current.best_offer(helper, situation) is none
+
   if current.best_offer(helper.unloaded(), situation) is not none { return :needs_room }
   if helper.shift_end is none { return :nothing }
   unhindered = Worker { ..helper, load: 0, shift_end: none }
@@ -381,6 +400,11 @@ fn Shift.settle(edit self, chosen: Lead, runner_up: Lead?) -> Settlement {
       and @route_name == old @route_name
       and @index == old @index
       and @route == old @route
+  }
+
+  // A helper is turned away only if the route stays locked, or has nothing for them.
+  claim if fails StillLocked or (succeeds and result is :lacks(_)) {
+    is_ruled_out(chosen.route_name, (old self).stretch().worker)
   }
 
   // A helper is given one stretch at a time.

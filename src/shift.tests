@@ -114,6 +114,15 @@ test "a helper who's beaten to one absent owner goes to the next" {
   expect dev.stretch().handover?.from == "bala"
 }
 
+test "a helper who's beaten to the far end takes what's left, if that's the best there is" {
+  // What's left is still the nearest, or else Bala's lane is nearer but stays locked.
+  open_day_for_rivals([lane(60, kg: 80), lane(0, kg: 30)], [lane(each(500, 30))], 30)
+  var dev = start(day.open("day"), "dev")
+  _lock = io.lock("day/locks/bala.route")
+  expect look_and_be_beaten(edit dev) == :taken
+  expect dev.route_name == "asha" and (dev.stretch().first, dev.stretch().end) == (0, 1)
+}
+
 test "a helper who's beaten to the one lane that fits is told to empty their cart" {
   open_day_for_rivals([lane(0, kg: 60), lane(0, kg: 30)], [], 30)
   var dev = start(day.open("day"), "dev")
