@@ -1767,3 +1767,34 @@ test "helpers who search together take the same stretches as in turn, for little
     expect sim.file_operations() - halfway <= 2 * (halfway - at_first)
   })
 }
+
+// Opens a rehearsal in which Asha's last lane becomes late at minute 25, long after Bala is done.
+fn with_lane_that_becomes_late(balas_shift: Int, scene: fn()) {
+  with_plan(() => {
+    write_file(
+      "plan/crew.csv",
+      "name,cart_kg,x,y,shift_minutes\n"
+        + "asha,100,0,0,50\nbala,100,3000,0,{balas_shift}\nchhaya,100,0,0,0",
+    )
+    write_like_lanes("asha", 3, households: 10, kg: 60, x: 0)
+    write_like_lanes("bala", 1, households: 5, kg: 5, x: 3000)
+    expect run_command("open day plan --rehearse 60").exit_code == 0
+    scene()
+  })
+}
+
+test "a rehearsing collector waits, and takes a lane that becomes late" with scenarios {
+  with_lane_that_becomes_late(480, () => {
+    expect rehearse(["asha", "bala"])[1] == CommandResult {
+      stdout: """
+        bala: Serving: bala-1 (5 households, 5 kg). 1 lane left, cart 0/100 kg.
+        bala: Took 1 lane, asha-3, from asha.
+        bala: Serving: asha-3 (10 households, 60 kg). 1 lane left, cart 5/100 kg.
+        bala: Nothing is worth taking now.
+
+        """,
+    }
+
+    expect credit("(all)") == "35 25 10 0 0"
+  })
+}
