@@ -1,4 +1,5 @@
 // These tests run the real main on a simulated machine.
+import json
 import sim
 import tasks
 import unix { Watch }
@@ -1796,5 +1797,72 @@ test "a rehearsing collector waits, and takes a lane that becomes late" with sce
     }
 
     expect credit("(all)") == "35 25 10 0 0"
+  })
+}
+
+type Shifts = [Minutes; 3]
+
+// Asha and Bala have these lanes, and Chhaya has none. One second is a minute of the day.
+fn open_drawn_rehearsal(ashas: FewLanes, balas: FewLanes, shift_minutes: [Int]) {
+  write_file(
+    "plan/crew.csv",
+    """
+      name,cart_kg,x,y,metres_per_minute,shift_minutes
+      asha,100,{ashas[0].0 * 60},0,60,{shift_minutes[0]}
+      bala,100,{balas[0].0 * 60},0,60,{shift_minutes[1]}
+      chhaya,100,3000,0,60,{shift_minutes[2]}
+      """,
+  )
+  write_route("asha", ashas)
+  write_route("bala", balas)
+  expect run_command("open day plan --rehearse 60").exit_code == 0
+}
+
+fn saved_stretches(name: Str) -> List<route.Stretch> {
+  saved = read_file("day/routes/{name}.json") else panic("the day is open")
+  json.decode_saved<route.Route>(saved).stretches
+}
+
+test "nobody leaves a rehearsal for want of a stretch, while their shift lasts and others work" (
+  ashas: FewLanes,
+  balas: FewLanes,
+  shifts: Shifts,
+) with scenarios {
+  set_time_limit(120s)
+  with_plan(() => {
+    open_drawn_rehearsal(ashas, balas, shifts.map(minutes => Int(minutes)))
+    opened = saved_stretches("chhaya")[0].worker.since
+    endings = tasks.map(Who.all, who => (work(who.name, ""), opened + (Clock.now() - opened) * 60))
+    stretches = Who.all.flat_map(who => saved_stretches(who.name))
+    for at, (told, left) in endings {
+      if told.ends_with("Going home.\n") or left >= opened + shifts[at] * 1m { continue }
+
+      // Nobody was between getting a stretch and finishing a lane of it, to within a minute.
+      for stretch in stretches {
+        finished = stretch.visits.last()?.finished else continue
+        expect not ((stretch.handover?.at else opened) + 1m < left < finished)
+      }
+    }
+
+    // The reason for finding nothing is a last word.
+    for (told, _) in endings {
+      for line in told.lines().reversed()[1..] {
+        expect not line.contains("Nothing") or line.contains("Empty it")
+      }
+    }
+  })
+}
+
+test "a rehearsal leaves nobody unserved, if one collector has time for all of it" (
+  ashas: FewLanes,
+  balas: FewLanes,
+  ashas_shift: Minutes,
+  balas_shift: Minutes,
+) with scenarios {
+  set_time_limit(120s)
+  with_plan(() => {
+    open_drawn_rehearsal(ashas, balas, [ashas_shift, balas_shift, 1440])
+    expect rehearse(["asha", "bala", "chhaya"]).all(result => result.exit_code == 0)
+    expect run_command("status day").stdout == "Every lane is done.\n"
   })
 }
