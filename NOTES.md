@@ -25,6 +25,8 @@
 14. Once I'm told "Served in", the new count lasts, however I restart.
 15. `also` never reopens a finished lane, or changes what's recorded in my cart.
 16. If an unlocked route has a stretch for me all through my search, I'm given a stretch.
+17. In a rehearsal, I don't leave for want of a stretch while my shift lasts and someone on duty has
+    lanes left.
 
 ## Other rules
 - A collector whose process isn't running is absent, with no grace period, and is estimated to come
@@ -50,8 +52,8 @@
   stayed locked.
 - A helper walks the stretch in the route's order, and others may take from it in turn.
 - One's own route is the one that the plan gave, so its lanes count as "own" even when taken back.
-- A search happens only when a process starts or its collector types a line that's accepted, so that
-  nobody who has walked away is given work.
+- On a real day, a search happens only when a process starts or its collector types a line that's
+  accepted, so that nobody who has walked away is given work.
 - Walks follow the x and y axes, and a collector's first is timed from `open`. Someone who's overdue
   is expected to end that walk or lane now, for as long as their process runs.
 - The estimate has a cart emptied whenever it overflows, even partway through a lane. A rehearsal
@@ -84,8 +86,11 @@
 - Once a day is open, `open` warns of each lane that's heavier than every other collector's empty
   cart, in the order of the crew and then of the route. A crew of one gets no warning.
 - `open` never replaces a folder. A day is real or a rehearsal for good, and a rehearsal's clock
-  runs from `open`. A rehearsing process reads no input, and ends once nothing is worth taking, or
-  nothing fits in its shift.
+  runs from `open`. A rehearsing process reads no input.
+- A rehearsing collector who waits searches once a minute of the day, or once a real second if that's
+  sooner. In a large crew it's less often, so that their searches use about one core in all. They
+  don't unload until that would gain them a stretch, and don't wait for lanes in a route that can't
+  be read. They're warned of each such route once.
 - A rehearsing collector finishes a begun lane. They go home if the next one is late, either before
   they unload or walk to it, or as they reach it.
 - A process stays with the day that it started on, even if another takes the folder's name. If the

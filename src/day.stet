@@ -183,6 +183,11 @@ fn Day.is_on_duty(self, name: Str) -> Bool {
   }
 }
 
+// How many processes may be running. One whose lock can't be asked about counts too.
+pub fn Day.most_on_duty(self) -> Int {
+  @crew().count(name => @is_on_duty(name) catch _ { true })
+}
+
 // The time, and who is on duty among those with work left on this route.
 pub fn Day.situation(self, current: Route) -> Situation {
   claim if succeeds { last Day.now returned now and result.now == now }

@@ -1866,3 +1866,73 @@ test "a rehearsal leaves nobody unserved, if one collector has time for all of i
     expect run_command("status day").stdout == "Every lane is done.\n"
   })
 }
+
+test "a rehearsing collector waits until their shift is over, and only then says why"
+    with scenarios {
+  with_lane_that_becomes_late(30, () => {
+    (_, bala) = (start_command("work day asha"), start_command("work day bala"))
+    wait(29s)
+    expect bala.exit_code() is none and bala.stdout().lines().size == 1
+    expect bala.wait_for_exit(3s) == 0
+    expect bala.stdout().lines()[1..] == ["bala: Nothing worth taking fits in your shift."]
+  })
+}
+
+test "a rehearsing collector doesn't wait for lanes whose holder is off duty" with scenarios {
+  with_rehearsed_shift(600, "A1,500,10,0,0", () => {
+    bala = start_command("work day bala")
+    expect bala.wait_for_exit(1s) == 0
+    expect bala.stdout() == "bala: Nothing worth taking fits in your shift.\n"
+  })
+}
+
+test "a rehearsing collector who waits is warned once of a damaged route" with scenarios {
+  with_lane_that_becomes_late(30, () => {
+    write_file("day/routes/chhaya.json", "junk\n")
+    bala = rehearse(["asha", "bala"])[1]
+    expect bala.stdout.ends_with("Nothing is worth taking in the routes that could be read.\n")
+    expect bala.exit_code == 1 and bala.stderr.count("passing over a route") == 1
+  })
+}
+
+test "a rehearsing collector takes what the last to leave left, whenever that is" with scenarios {
+  set_time_limit(120s)
+  with_lane_that_becomes_late(480, () => {
+    asha = on_duty("asha")
+    operation = each(1..=200)
+    _ = sim.pause_at_file_operation(
+      operation,
+      1s,
+      () => work("bala", ""),
+      _ => {
+        asha.signal(:kill)
+        _ = asha.wait_for_exit(1s)
+      },
+    )
+
+    expect credit("bala") == "25 5 20 0 0"
+  })
+}
+
+test "a rehearsing collector stays if the work moves to a route that they've just read"
+    with scenarios {
+  set_time_limit(120s)
+  with_plan(() => {
+    // Chhaya's cart can't hold any lane, and Asha or Bala is on duty throughout.
+    write_file("plan/crew.csv", crew.replace("chhaya,100", "chhaya,1"))
+    expect run_command("open day plan --rehearse 1").exit_code == 0
+    bala = on_duty("bala")
+    (exit_code, _) = sim.pause_at_file_operation(
+      each(1..=200),
+      1s,
+      () => start_command("work day chhaya").wait_for_exit(5s),
+      _ => {
+        _ = on_duty("asha")
+        bala.signal(:kill)
+        _ = bala.wait_for_exit(1s)
+      },
+    )
+
+    expect exit_code is none
+  })
+}

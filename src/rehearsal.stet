@@ -2,20 +2,21 @@
 import error
 import io
 import tasks
+import unix { Process }
 import ./day
 import ./route { Refusal }
-import ./shift { Shift }
+import ./shift { Search, Shift }
 import ./wording
 
 fn say(mine: Shift, line: Str) {
   io.write_stdout("{mine.stretch().worker.collector.name}: {line}\n")
 }
 
-fn spend(mine: Shift, seconds: Int) {
-  if tasks.sleep(mine.day.real_time(Duration.from_seconds(seconds))) is not :woke {
-    fail error.other("the rehearsal was interrupted")
-  }
+fn sleep(real_time: Duration) {
+  if tasks.sleep(real_time) is not :woke { fail error.other("the rehearsal was interrupted") }
 }
+
+fn spend(mine: Shift, seconds: Int) { sleep(mine.day.real_time(Duration.from_seconds(seconds))) }
 
 fn unload(edit mine: Shift) {
   spend(mine, mine.stretch().worker.collector.unload_minutes * 60)
@@ -49,7 +50,58 @@ fn advance(edit mine: Shift) -> Bool {
   true
 }
 
-// Works until nothing is worth taking, or it's time to go home.
+fn is_shift_over(mine: Shift) -> Bool {
+  mine.stretch().worker.shift_end is some(end) and end <= mine.day.now()
+}
+
+// Nobody on duty had lanes left, in any route as it was read. Routes are read one at a time, so
+// that can miss someone who moves to an earlier one, but then the next Lull has more stretches.
+data Lull { stretch_count: Int }
+
+fn find_lull(today: day.Day) -> Lull? {
+  var stretch_count = 0
+  for name in today.crew() {
+    loaded = today.load(name) catch _ { continue }  // The search warns of it.
+    if not today.situation(loaded).on_duty.is_empty() { return none }
+    stretch_count += loaded.stretches.size
+  }
+
+  Lull { stretch_count }
+}
+
+fn processor_time() -> Duration { Process.read_clock(:thread) / 1000 * 1us }
+
+// The real time between searches that each cost this much. It's long enough that a whole crew who
+// wait use about one core between them, or they'd make those at work fall behind.
+fn pause_between_searches(today: day.Day, cost: Duration) -> Duration {
+  max(min(today.real_time(1m), 1s), cost * today.most_on_duty())
+}
+
+// Searches until there may be a stretch, the shift is over, or nobody on duty has lanes left.
+fn wait_for_stretch(edit mine: Shift) -> Search {
+  require not mine.stretch().has_work()
+
+  var earlier: Lull? = none
+  loop {
+    invariant day.Day.save never called and not mine.stretch().has_work()
+
+    used = processor_time()
+    outcome = mine.look_for_stretch()
+    if outcome is :taken | :needs_room | :locked_out or is_shift_over(mine) { return outcome }
+
+    // The lull has to span a whole search, since the last to go home may have left lanes behind.
+    lull = find_lull(mine.day)
+    if lull is none {
+      sleep(pause_between_searches(mine.day, processor_time() - used))
+    } else if lull == earlier {
+      return outcome
+    }
+
+    earlier = lull
+  }
+}
+
+// Works until nothing more can come on offer, or it's time to go home.
 pub fn run(edit mine: Shift) {
   claim before day.Day.save(_, _, _, _) { day.Day.save never failed }
 
@@ -60,7 +112,7 @@ pub fn run(edit mine: Shift) {
     if is_next_lane_late(mine) { return say(mine, "Going home.") }
     if advance(edit mine) { continue }
 
-    outcome = mine.look_for_stretch()
+    outcome = wait_for_stretch(edit mine)
     say(mine, wording.search(outcome, mine.route, mine.stretch()))
     match outcome {
       :taken | :locked_out => {}

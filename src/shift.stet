@@ -22,6 +22,7 @@ pub type Shift {
   pub readonly route: Route,  // As last read. A helper may have moved the boundary since.
   stretches_seen: Size = 0,   // How many of its stretches `take_losses` has been through.
   pub readonly has_met_unreadable_route: Bool = false,
+  warned_of: Set<Text> = Set(),  // The routes that a search couldn't read.
 }
   claim is_held_by(@route, @index, @name)
 
@@ -336,7 +337,11 @@ fn Shift.survey(edit self) -> (List<Lead>, Search) {
     }
 
     loaded = @day.load(route_name) catch e {
-      Log.line("rounds: passing over a route: {e}")
+      // A rehearsing collector searches again and again as they wait, so they're warned only once.
+      if @warned_of.add(route_name) or not @day.is_rehearsal() {
+        Log.line("rounds: passing over a route: {e}")
+      }
+
       @has_met_unreadable_route = true
       otherwise = first_of(otherwise, :unreadable)
       continue
