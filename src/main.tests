@@ -1936,3 +1936,34 @@ test "a rehearsing collector stays if the work moves to a route that they've jus
     expect exit_code is none
   })
 }
+
+fn fell_behind(name: Str) -> Text {
+  "rounds: {name} fell behind the rehearsal's clock, so start sooner or use a lower speed\n"
+}
+
+test "a rehearsing collector who starts after their shift says that they fell behind"
+    with scenarios {
+  with_plan(() => {
+    write_file(
+      "plan/crew.csv",
+      "name,cart_kg,x,y,shift_minutes\nasha,100,0,0,240\nbala,100,0,0,240\nchhaya,100,0,0,240",
+    )
+    expect run_command("open day plan --rehearse 3000").exit_code == 0
+    wait(5s)
+    expect run_command("work day asha")
+      == CommandResult { stdout: "asha: Going home.\n", stderr: fell_behind("asha") }
+  })
+}
+
+test "a rehearsal that's already saved, and long over, says that it fell behind" with scenarios {
+  ashas = """
+    \{"lanes":[\{"name":"A1","households":10,"kg":10,"place":\{"x":0,"y":0}}],
+     "stretches":[\{"worker":{saved_worker("asha", 0, 0, 0, "07:00")},"first":0,"end":1,
+      "visits":[],"is_serving":false}]}
+    """.replace(`"turn":0`, `"turn":0,"shift_end":"2027-01-04T11:00:00Z"`)
+  with_saved_routes(ashas, "", () => {
+    write_file("day/day.json", `{"opened":"2027-01-04T07:00:00Z","crew":["asha"],"rehearsal":2}`)
+    expect run_command("work day asha")
+      == CommandResult { stdout: "asha: Going home.\n", stderr: fell_behind("asha") }
+  })
+}
