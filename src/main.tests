@@ -1803,13 +1803,13 @@ test "a rehearsing collector waits, and takes a lane that becomes late" with sce
 type Shifts = [Minutes; 3]
 
 // Asha and Bala have these lanes, and Chhaya has none. One second is a minute of the day.
-fn open_drawn_rehearsal(ashas: FewLanes, balas: FewLanes, shift_minutes: [Int]) {
+fn open_drawn_rehearsal(ashas: FewLanes, balas: [(Digit, Digit)], shift_minutes: [Int]) {
   write_file(
     "plan/crew.csv",
     """
       name,cart_kg,x,y,metres_per_minute,shift_minutes
       asha,100,{ashas[0].0 * 60},0,60,{shift_minutes[0]}
-      bala,100,{balas[0].0 * 60},0,60,{shift_minutes[1]}
+      bala,100,{(balas.first()?.0 else 0) * 60},0,60,{shift_minutes[1]}
       chhaya,100,3000,0,60,{shift_minutes[2]}
       """,
   )
@@ -1965,5 +1965,30 @@ test "a rehearsal that's already saved, and long over, says that it fell behind"
     write_file("day/day.json", `{"opened":"2027-01-04T07:00:00Z","crew":["asha"],"rehearsal":2}`)
     expect run_command("work day asha")
       == CommandResult { stdout: "asha: Going home.\n", stderr: fell_behind("asha") }
+  })
+}
+
+type LateSeconds = Int where 0 <= it <= 15
+type SyncMilliseconds = Int where 0 <= it <= 600
+
+test "a rehearsing collector warns just if they end over 10 minutes later than their work needs" (
+  lanes: FewLanes,
+  late: LateSeconds,
+  sync_delay: SyncMilliseconds,
+) with scenarios {
+  set_time_limit(120s)
+  with_plan(() => {
+    open_drawn_rehearsal(lanes, [], [1440, 0, 0])
+    opened = saved_stretches("asha")[0].worker.since
+    wait(late * 1s)
+    scenarios.set_disk_fault(:slow(sync_delay * 1ms))
+    result = run_command("work day asha")
+
+    var needed = result.stdout.count("Emptied the cart.") * 15m
+    for at, (x, _) in lanes { needed += 10m + (x - lanes[max(at - 1, 0)].0).abs() * 1m }
+    lost = (Clock.now() - opened) * 60 - needed
+    expect result.exit_code == 0 and result.stdout.count("Serving") == lanes.size
+    if lost > 10m + 5s { expect result.stderr == fell_behind("asha") }
+    if lost <= 10m { expect result.stderr == "" }
   })
 }
