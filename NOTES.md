@@ -91,6 +91,8 @@
   sooner. In a large crew it's less often, so that their searches use about one core in all. They
   don't unload until that would gain them a stretch, and don't wait for lanes in a route that can't
   be read. They're warned of each such route once.
+- A rehearsing process that's started again counts its lost time from when its collector last began
+  or finished a lane, or was given a stretch. One that fell behind warns even if it ends in a failure.
 - A rehearsing collector finishes a begun lane. They go home if the next one is late, either before
   they unload or walk to it, or as they reach it.
 - A process stays with the day that it started on, even if another takes the folder's name. If the

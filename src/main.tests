@@ -1456,7 +1456,10 @@ test "a rehearsing collector doesn't unload for a late lane, or begin one" with 
   (lanes, delay, served) = each(("A1,1,90,0,0\nA2,20,90,0,0", 0s, 1), ("A1,10,10,1000,0", 6s, 0))
   with_rehearsed_shift(35, lanes, () => {
     wait(delay)
-    told = work("asha", "").lines()
+    result = run_command("work day asha")
+    expect result.exit_code == 0
+    expect result.stderr == if delay == 0s { "" } else { fell_behind("asha") }
+    told = result.stdout.lines()
     expect told.size == served + 1 and told.last() == "asha: Going home."
     expect credit("asha").starts_with("{served} ")
   })
@@ -1468,7 +1471,8 @@ test "a rehearsing collector finishes a begun lane, even after their shift" with
     asha.signal(:kill)
     _ = asha.wait_for_exit(1s)
     wait(1m)
-    expect work("asha", "") == "asha: Going home.\n"
+    expect run_command("work day asha")
+      == CommandResult { stdout: "asha: Going home.\n", stderr: fell_behind("asha") }
     expect credit("asha") == "10 10 0 0 10"
   })
 }
@@ -1769,7 +1773,7 @@ test "helpers who search together take the same stretches as in turn, for little
   })
 }
 
-// Opens a rehearsal in which Asha's last lane becomes late at minute 25, long after Bala is done.
+// Opens a rehearsal in which Asha's last lane becomes late as she unloads, after Bala is done.
 fn with_lane_that_becomes_late(balas_shift: Int, scene: fn()) {
   with_plan(() => {
     write_file(
@@ -1990,5 +1994,40 @@ test "a rehearsing collector warns just if they end over 10 minutes later than t
     expect result.exit_code == 0 and result.stdout.count("Serving") == lanes.size
     if lost > 10m + 5s { expect result.stderr == fell_behind("asha") }
     if lost <= 10m { expect result.stderr == "" }
+  })
+}
+
+test "time that's lost before a wait and after it adds up, without the wait" with scenarios {
+  with_lane_that_becomes_late(480, () => {
+    // Bala starts 6 minutes late, and waits from minute 11 to 15. He then makes seven syncs.
+    (sync_delay, warning) = each((100ms, ""), (700ms, fell_behind("bala")))
+    asha = start_command("work day asha")
+    wait(6s)
+    bala = start_command("work day bala")
+    wait(8s)
+    scenarios.set_disk_fault(:slow(sync_delay))
+    expect asha.wait_for_exit(1m) == 0 and bala.wait_for_exit(5m) == 0
+    expect bala.stdout().contains("Took 1 lane") and bala.stderr() == warning
+  })
+}
+
+test "a rehearsing collector who's restarted at once hasn't lost the time that they worked"
+    with scenarios {
+  with_rehearsed_shift(600, "A1,60,10,0,0\nA2,60,10,0,0", () => {
+    asha = start_command("work day asha")
+    expect becomes_true(1m, () => asha.stdout().contains("Serving: A2"))
+    asha.signal(:kill)
+    _ = asha.wait_for_exit(1s)
+    expect work("asha", "") == "asha: Nothing is worth taking now.\n"
+  })
+}
+
+test "a rehearsing collector who fell behind says so even if their process fails" with scenarios {
+  with_rehearsed_shift(600, "A1,60,10,0,0", () => {
+    wait(7s)
+    asha = on_duty("asha")
+    write_file("day/routes/asha.json", "junk\n")
+    expect asha.wait_for_exit(1m) == 1
+    expect asha.stderr().starts_with(fell_behind("asha")) and asha.stderr().contains("is damaged")
   })
 }

@@ -8,18 +8,25 @@ import ./route { Refusal }
 import ./shift { Search, Shift }
 import ./wording
 
-fn say(mine: Shift, line: Str) {
-  io.write_stdout("{mine.stretch().worker.collector.name}: {line}\n")
-}
+// A process that loses more of the day than this gives a misleading picture of it.
+const max_lost_time = 10m
+
+fn name_of(mine: Shift) -> Str { mine.stretch().worker.collector.name }
+
+fn say(mine: Shift, line: Str) { io.write_stdout("{name_of(mine)}: {line}\n") }
 
 fn sleep(real_time: Duration) {
   if tasks.sleep(real_time) is not :woke { fail error.other("the rehearsal was interrupted") }
 }
 
-fn spend(mine: Shift, seconds: Int) { sleep(mine.day.real_time(Duration.from_seconds(seconds))) }
+// Here and below, `due` is what the day's clock would show if this process had lost no time.
+fn spend(mine: Shift, edit due: Moment, seconds: Int) {
+  sleep(mine.day.real_time(seconds * 1s))
+  due += seconds * 1s
+}
 
-fn unload(edit mine: Shift) {
-  spend(mine, mine.stretch().worker.collector.unload_minutes * 60)
+fn unload(edit mine: Shift, edit due: Moment) {
+  spend(mine, edit due, mine.stretch().worker.collector.unload_minutes * 60)
   mine.report(:cart(0))
   say(mine, "Emptied the cart.")
 }
@@ -32,16 +39,16 @@ fn is_next_lane_late(mine: Shift) -> Bool {
 }
 
 // Takes the next step in the collector's stretch, and returns false if none is left.
-fn advance(edit mine: Shift) -> Bool {
+fn advance(edit mine: Shift, edit due: Moment) -> Bool {
   worker = copy mine.stretch().worker
   lane = copy mine.route.next_lane(mine.stretch()) else return false
   if mine.stretch().is_serving {
-    spend(mine, worker.collector.seconds_to_serve(lane))
+    spend(mine, edit due, worker.collector.seconds_to_serve(lane))
     mine.report(:done(none))
   } else if worker.load > 0 and worker.load + lane.kg > worker.collector.cart_kg {
-    unload(edit mine)
+    unload(edit mine, edit due)
   } else {
-    spend(mine, worker.collector.seconds_to_walk(worker.place, lane.place))
+    spend(mine, edit due, worker.collector.seconds_to_walk(worker.place, lane.place))
     if is_next_lane_late(mine) { return true }                      // They fell behind on the way.
     mine.report(:begin) catch Refusal.nothing_left { return true }  // It was taken during the walk.
     say(mine, wording.position(mine.route, mine.stretch(), mine.day.now()))
@@ -78,14 +85,14 @@ fn pause_between_searches(today: day.Day, cost: Duration) -> Duration {
 }
 
 // Searches until there may be a stretch, the shift is over, or nobody on duty has lanes left.
-fn wait_for_stretch(edit mine: Shift) -> Search {
+fn wait_for_stretch(edit mine: Shift, edit due: Moment) -> Search {
   require not mine.stretch().has_work()
 
   var earlier: Lull? = none
   loop {
     invariant day.Day.save never called and not mine.stretch().has_work()
 
-    used = processor_time()
+    (began, used) = (mine.day.now(), processor_time())
     outcome = mine.look_for_stretch()
     if outcome is :taken | :needs_room | :locked_out or is_shift_over(mine) { return outcome }
 
@@ -93,16 +100,16 @@ fn wait_for_stretch(edit mine: Shift) -> Search {
     lull = find_lull(mine.day)
     if lull is none {
       sleep(pause_between_searches(mine.day, processor_time() - used))
-    } else if lull == earlier {
-      return outcome
     }
 
+    due += mine.day.now() - began  // Waiting isn't lost time.
+    if lull is not none and lull == earlier { return outcome }
     earlier = lull
   }
 }
 
 // Works until nothing more can come on offer, or it's time to go home.
-pub fn run(edit mine: Shift) {
+fn work(edit mine: Shift, edit due: Moment) {
   claim before day.Day.save(_, _, _, _) { day.Day.save never failed }
 
   loop {
@@ -110,14 +117,31 @@ pub fn run(edit mine: Shift) {
 
     mine.refresh()
     if is_next_lane_late(mine) { return say(mine, "Going home.") }
-    if advance(edit mine) { continue }
+    if advance(edit mine, edit due) { continue }
 
-    outcome = wait_for_stretch(edit mine)
+    outcome = wait_for_stretch(edit mine, edit due)
     say(mine, wording.search(outcome, mine.route, mine.stretch()))
     match outcome {
       :taken | :locked_out => {}
-      :needs_room => unload(edit mine)
+      :needs_room => unload(edit mine, edit due)
       :nothing | :needs_time | :unreadable => return
     }
   }
+}
+
+fn warn_if_behind(mine: Shift, due: Moment) {
+  if mine.day.now() - due > max_lost_time {
+    io.print_error("rounds: {wording.fell_behind(name_of(mine))}")
+  }
+}
+
+pub fn run(edit mine: Shift) {
+  // This is when the day was opened, unless an earlier process of theirs has done some work.
+  var due = mine.stretch().worker.since
+  work(edit mine, edit due) catch e {
+    warn_if_behind(mine, due)
+    fail e
+  }
+
+  warn_if_behind(mine, due)
 }

@@ -58,6 +58,10 @@ pub fn too_heavy(lane: Lane) -> Text {
     + "so nobody can take it or the lanes before it"
 }
 
+pub fn fell_behind(name: Str) -> Text {
+  "{name} fell behind the rehearsal's clock, so start sooner or use a lower speed"
+}
+
 pub fn minutes(seconds: Int) -> Text { "{seconds.ceil_div(60)} min" }
 
 fn handover_of(taken: Stretch) -> read Handover {
