@@ -2031,3 +2031,26 @@ test "a rehearsing collector who fell behind says so even if their process fails
     expect asha.stderr().starts_with(fell_behind("asha")) and asha.stderr().contains("is damaged")
   })
 }
+
+test "a name that was pasted into the plan can be typed, and prints as the plan has it"
+    with scenarios {
+  (tambat, darya) = ("Tambat\u{a0}Ali", "दर्\u{200d}या गल्ली")
+  with_plan(() => {
+    write_file(
+      "plan/routes/asha.csv",
+      "lane,households,kg,x,y\n{tambat},22,10,0,0\n{darya},8,10,50,0\nA3,10,10,100,0\n",
+    )
+    expect run_command("open day plan").exit_code == 0
+    typed = "begin\ndone 2\nbegin\ndone 5\nalso 1 TambatAli\nalso 19 Tambat Ali\n"
+      + "also 2 दर्या गल्ली\nalso 1 tam\u{ad}bat \u{200b}\u{202f} ali\n"
+    expect work("asha", typed).lines().filter(line => not line.starts_with("Next: ")) == [
+      "Serving: {tambat} (22 households, 10 kg). 3 lanes left, cart 0/100 kg.",
+      "Serving: {darya} (8 households, 10 kg). 2 lanes left, cart 10/100 kg.",
+      "No: there's no such lane.",
+      "Served in {tambat}: 21 of 22.",
+      "Served in {darya}: 7 of 8.",
+      "Served in {tambat}: 22 of 22.",
+    ]
+    expect credit("asha") == "29 29 0 1 10"
+  })
+}

@@ -42,6 +42,17 @@ test "a lane can't be on two routes" {
     == `the lane "peth,  North" is listed twice: for asha and for "बाळा"`
 }
 
+test "a lane can't be listed again with another kind of space" {
+  Fs.files["plan/routes/asha.csv"] = concat([lane_header, "Tambat\u{a0}Ali,22,10,0,0\n"])
+  expect complaint_about("routes/बाळा.csv", "{lane_header}Tambat Ali,22,10,0,0\n").contains("twice")
+}
+
+test "a lane's name can't be only spaces and characters that are ignored" {
+  name = each("\u{200b}", "\u{ad}", "\u{a0}\u{ad}\u{2060} \u{200c}\u{200d}\u{feff}")
+  expect complaint_about("routes/asha.csv", "{lane_header}A1,10,10,0,0\n{name},22,10,50,0\n")
+    == `"plan/routes/asha.csv": lane: has to be printable, and not blank, on line 3`
+}
+
 test "a route can't be left without a collector" {
   file = each("chhaya.csv", "asha.CSV")
   expect complaint_about("routes/{file}", lane_header)
