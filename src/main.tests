@@ -2054,3 +2054,48 @@ test "a name that was pasted into the plan can be typed, and prints as the plan 
     expect credit("asha") == "29 29 0 1 10"
   })
 }
+
+// What a name may be made of, and how a person reads each piece.
+const name_pieces: List<List<(Text, Text)>> = [
+  [("a", "a"), ("A", "a")],
+  [("é", "é"), ("E\u{301}", "é"), ("e\u{200d}\u{301}", "é"), ("र्", "र्")],
+  " \u{a0}\u{1680}\u{2000}\u{2003}\u{2007}\u{200a}\u{202f}\u{205f}\u{3000}".char_list()
+    .map(space => ("{space}", " ")),
+  "\u{ad}\u{200b}\u{200c}\u{200d}\u{2060}\u{feff}".char_list().map(unseen => ("{unseen}", "")),
+]
+
+type PieceKind = Int where 0 <= it <= 3
+
+// Each piece's kind, which of that kind it is in two spellings, and whether the second lacks it.
+type Spellings = List<(PieceKind, Digit, Digit, Bool)> where it.size <= 5
+
+// The name as it's written, and as it's read.
+fn spell(pieces: [(PieceKind, Digit)]) -> (Text, Text) {
+  chosen = pieces.map(((kind, which)) => name_pieces[kind][which % name_pieces[kind].size])
+  read = chosen.map(piece => copy piece.1).join("")
+  (chosen.map(piece => copy piece.0).join(""), read.words().list().join(" "))
+}
+
+test "open and also take two names for the same lane just if they read the same" (pieces: Spellings)
+    with scenarios {
+  set_time_limit(120s)
+  (first, first_read) = spell(pieces.map(piece => (piece.0, piece.1)))
+  (second, second_read) =
+    spell(pieces.filter(piece => not piece.3).map(piece => (piece.0, piece.2)))
+  with_plan(() => {
+    write_file("plan/routes/bala.csv", short_route.replace("Market", first))
+    opened = run_command("open day plan")
+    if first_read == "" {
+      expect opened.exit_code == 1 and opened.stderr.contains("not blank")
+      return
+    }
+
+    is_same = first_read == second_read
+    expect work("bala", "begin\ndone 0\nalso 2 {second}\n").contains("\nServed in ") == is_same
+
+    write_file("plan/routes/chhaya.csv", short_route.replace("Market", second))
+    reopened = run_command("open tuesday plan")
+    expect reopened.stderr.contains("twice") == is_same
+    expect (reopened.exit_code == 0) == (not is_same and second_read != "")
+  })
+}
