@@ -27,6 +27,7 @@
 16. If an unlocked route has a stretch for me all through my search, I'm given a stretch.
 17. In a rehearsal, I don't leave for want of a stretch while my shift lasts and someone on duty has
     lanes left.
+18. `open` and `also` agree on which names mean the same lane.
 
 ## Other rules
 - A collector whose process isn't running is absent, with no grace period, and is estimated to come
@@ -63,7 +64,9 @@
 - Households where nobody was home stay against the collector who called, uncredited, until someone
   reports them with `also`. They aren't offered again that day. `begin`, `done` and `also` can't be
   undone.
-- `also` compares names as a plan does. It passes over a route that can't be read, or whose file
+- A day that's already saved may have two lanes whose names now mean the same. `also` then goes to
+  the one that's spelled as typed, but for case and extra plain spaces, or else to the first it finds.
+- `also` passes over a route that can't be read, or whose file
   holds someone else's route. If no other has the lane, it's refused with "there's no such lane in
   the routes that could be read", and the process warns, and exits with 1 at the end.
 - A line that's refused prints "No:" and the reason, changes nothing, and doesn't affect the exit
@@ -76,7 +79,7 @@
 - A collector with unfinished lanes in a route that can be read starts there, with no warning,
   whichever other routes can't be read, even their own. With no such lanes, `work` fails if any
   route can't be read. Their own file counts as unreadable here if it holds someone else's route.
-- A plan is refused if a collector or a lane's name appears twice (ignoring case), a collector has no
+- A plan is refused if a collector (ignoring case) or a lane's name appears twice, a collector has no
   route file, or a route file has no collector. An absent collector stays in the plan.
 - An optional column that's there needs a value in every row. A route's file may have other columns,
   and either file may have empty ones with no heading. Those are passed over.

@@ -2099,3 +2099,27 @@ test "open and also take two names for the same lane just if they read the same"
     expect (reopened.exit_code == 0) == (not is_same and second_read != "")
   })
 }
+
+test "in a day that's already saved with two spellings, each still names its own lane"
+    with scenarios {
+  with_plan(() => {
+    write_file("plan/routes/asha.csv", "lane,households,kg,x,y\nT_Ali,10,1,0,0\nT Ali,20,1,0,0")
+    write_file("plan/routes/bala.csv", "lane,households,kg,x,y\nT-Ali,30,1,0,0")
+    expect run_command("open day plan").exit_code == 0
+    for file in ["day/routes/asha.json", "day/routes/bala.json"] {
+      saved = read_file(file) else panic("the day is open")
+      write_file(file, saved.replace("T_Ali", "T\u{a0}Ali").replace("T-Ali", "T\u{202f}Ali"))
+    }
+
+    _ = work("bala", "begin\n")
+    _ = work("asha", "begin\ndone 0\nbegin\ndone 0\n")
+    _ = work("bala", "done 0\n")
+    typed = "also 1 t\u{a0}ali\nalso 2 t ali\nalso 3 t\u{202f}ali\n"
+    expect work(each("asha", "bala"), typed).lines().filter(line => line.starts_with("Served")) == [
+      "Served in T\u{a0}Ali: 1 of 10.",
+      "Served in T Ali: 2 of 20.",
+      "Served in T\u{202f}Ali: 3 of 30.",
+    ]
+    expect credit("(all)").ends_with(" 54 0")
+  })
+}

@@ -20,7 +20,8 @@ type CollectorName = Text
       and not it.starts_with("-"),
     "has to be printable, with no slash, and no dot or dash at its start"
 
-type LaneName = Text where is_printable(it), "has to be printable, and not blank"
+type LaneName = Text
+  where is_printable(it) and not ward.lane_key(it).is_empty(), "has to be printable, and not blank"
 
 fn is_printable(name: Str) -> Bool {
   not name.is_blank() and not name.char_list().any(char => char.is_unsafe_to_print())

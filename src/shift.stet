@@ -225,10 +225,10 @@ pub fn Shift.revisit(edit self, lane_name: Str, households: MoreHouseholds) -> (
   (saved.lanes[lane], served)
 }
 
-// This needs no lock, since a lane never leaves its route. No two lanes of a day share a name, so a
-// route that can't be read matters only if no other has the lane.
+// This needs no lock, since a lane never leaves its route. No two lanes of a day share a spelling,
+// so a route that can't be read matters only if no other has the lane.
 fn Shift.find_route_of(edit self, lane_name: Str) -> Text {
-  var failures = List<Text>()
+  var failures = List<Text>(), spelled_otherwise: Text? = none
   for name in [@route_name] + @day.crew().filter(other => other != @route_name) {
     loaded = {
       found = @day.load(name)
@@ -239,9 +239,12 @@ fn Shift.find_route_of(edit self, lane_name: Str) -> Text {
       continue
     }
 
-    if loaded.find_lane(lane_name) is not none { return name }
+    lane = loaded.find_lane(lane_name) else continue
+    if loaded.lanes[lane].is_spelled(lane_name) { return name }
+    if spelled_otherwise is none { spelled_otherwise = name }
   }
 
+  if spelled_otherwise is some(route_name) { return route_name }
   if failures.is_empty() { fail Refusal.no_such_lane }
   for failure in failures {
     Log.line("rounds: passing over a route: {system.unquoted_line(failure)}")

@@ -18,8 +18,24 @@ pub data Place { x: Coordinate, y: Coordinate }
 // A collector enters and leaves a lane at its `place`. `kg` is the load that's expected there.
 pub data Lane { name: Text, households: Households, kg: Kilograms, place: Place }
 
-// Two names mean the same lane if they differ only in case or in extra spaces.
-pub fn lane_key(name: Str) -> Text { unicode.name_key(name.words().list().join(" ")) }
+// A soft hyphen, or a space or joiner of no width. They come with pasted text, and aren't typed.
+fn is_ignored(char: Char) -> Bool {
+  char is '\u{ad}' | '\u{200b}'..='\u{200d}' | '\u{2060}' | '\u{feff}'
+}
+
+// Two names mean the same lane if they differ only in case, in the kind or number of spaces, or in
+// characters that are ignored. A blank name's key is empty.
+pub fn lane_key(name: Str) -> Text {
+  seen = unicode.split_where(name, is_ignored).join("")
+  unicode.name_key(unicode.words(seen).join(" "))
+}
+
+// Whether the names differ only in case or in extra plain spaces. An older day may have two lanes
+// with the same key, and this tells them apart.
+pub fn Lane.is_spelled(self, name: Str) -> Bool {
+  unicode.name_key(@name.words().list().join(" "))
+    == unicode.name_key(name.words().list().join(" "))
+}
 
 pub data Collector {
   name: Text,
