@@ -1,10 +1,10 @@
 # Notes
 
 ## Open questions about the spec
-- Who is credited when I type `also` for a lane that someone else finished? The ticket has those
-  households "count like the rest of that lane's", which would credit the other collector. But I
-  served them, so rule 6 credits me, and rule 10 says in which column. For now the rules win. So a
-  slip in `done` has to be mended by whoever made it, or the credit goes to the one who mends it.
+- Should a rehearsal make up the time that the machine's own delays cost? A helper with 120 minutes
+  in a city of 3,500 routes is to serve "about 110" one-minute lanes at `--rehearse 3000`. He's given
+  about 107, but his saves take about 10 minutes of the day, so he serves 90 to 100 and warns that
+  he fell behind. At 600 he serves 114. For now nothing is made up, since that gap is to stay.
 
 ## Rules that must always hold
 1. Every unserved household belongs to exactly one collector's route, at all times.
@@ -64,6 +64,7 @@
 - Households where nobody was home stay against the collector who called, uncredited, until someone
   reports them with `also`. They aren't offered again that day. `begin`, `done` and `also` can't be
   undone.
+- `also` credits whoever typed it, even on a lane that someone else finished.
 - A day that's already saved may have two lanes whose names now mean the same. `also` then goes to
   the one that's spelled as typed, but for case and extra plain spaces, or else to the first it finds.
 - `also` passes over a route that can't be read, or whose file
