@@ -2,9 +2,9 @@
 
 ## Open questions about the spec
 - Should a rehearsal make up the time that the machine's own delays cost? A helper with 120 minutes
-  in a city of 3,500 routes is to serve "about 110" one-minute lanes at `--rehearse 3000`. He's given
-  about 107, but his saves take about 10 minutes of the day, so he serves 90 to 100 and warns that
-  he fell behind. At 600 he serves 114. For now nothing is made up, since that gap is to stay.
+  in a city of 3,500 routes is to serve "about 110" one-minute lanes at `--rehearse 3000`. He's
+  given about 107, but his saves take about 10 minutes of the day, so he serves 90 to 100 and warns
+  that he fell behind. At 600 he serves 114. For now nothing is made up, since that gap is to stay.
 
 ## Rules that must always hold
 1. Every unserved household belongs to exactly one collector's route, at all times.
@@ -66,7 +66,8 @@
   undone.
 - `also` credits whoever typed it, even on a lane that someone else finished.
 - A day that's already saved may have two lanes whose names now mean the same. `also` then goes to
-  the one that's spelled as typed, but for case and extra plain spaces, or else to the first it finds.
+  the one that's spelled as typed, but for case and extra plain spaces, or else to the first it
+  finds.
 - `also` passes over a route that can't be read, or whose file
   holds someone else's route. If no other has the lane, it's refused with "there's no such lane in
   the routes that could be read", and the process warns, and exits with 1 at the end.
@@ -80,8 +81,8 @@
 - A collector with unfinished lanes in a route that can be read starts there, with no warning,
   whichever other routes can't be read, even their own. With no such lanes, `work` fails if any
   route can't be read. Their own file counts as unreadable here if it holds someone else's route.
-- A plan is refused if a collector (ignoring case) or a lane's name appears twice, a collector has no
-  route file, or a route file has no collector. An absent collector stays in the plan.
+- A plan is refused if a collector (ignoring case) or a lane's name appears twice, a collector has
+  no route file, or a route file has no collector. An absent collector stays in the plan.
 - An optional column that's there needs a value in every row. A route's file may have other columns,
   and either file may have empty ones with no heading. Those are passed over.
 - A line break in a cell is an LF or a CR, even a CR on its own. Nothing else ends a line of a plan.
@@ -91,12 +92,13 @@
   cart, in the order of the crew and then of the route. A crew of one gets no warning.
 - `open` never replaces a folder. A day is real or a rehearsal for good, and a rehearsal's clock
   runs from `open`. A rehearsing process reads no input.
-- A rehearsing collector who waits searches once a minute of the day, or once a real second if that's
-  sooner. In a large crew it's less often, so that their searches use about one core in all. They
-  don't unload until that would gain them a stretch, and don't wait for lanes in a route that can't
-  be read. They're warned of each such route once.
+- A rehearsing collector who waits searches once a minute of the day, or once a real second if
+  that's sooner. In a large crew it's less often, so that their searches use about one core in all.
+  They don't unload until that would gain them a stretch, and don't wait for lanes in a route that
+  can't be read. They're warned of each such route once.
 - A rehearsing process that's started again counts its lost time from when its collector last began
-  or finished a lane, or was given a stretch. One that fell behind warns even if it ends in a failure.
+  or finished a lane, or was given a stretch. One that fell behind warns even if it ends in a
+  failure.
 - A rehearsing collector finishes a begun lane. They go home if the next one is late, either before
   they unload or walk to it, or as they reach it.
 - A process stays with the day that it started on, even if another takes the folder's name. If the

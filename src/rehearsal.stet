@@ -110,8 +110,6 @@ fn wait_for_stretch(edit mine: Shift, edit due: Moment) -> Search {
 
 // Works until nothing more can come on offer, or it's time to go home.
 fn work(edit mine: Shift, edit due: Moment) {
-  claim before day.Day.save(_, _, _, _) { day.Day.save never failed }
-
   loop {
     invariant day.Day.save never failed
 
@@ -136,6 +134,8 @@ fn warn_if_behind(mine: Shift, due: Moment) {
 }
 
 pub fn run(edit mine: Shift) {
+  claim before day.Day.save(_, _, _, _) { day.Day.save never failed }
+
   // This is when the day was opened, unless an earlier process of theirs has done some work.
   var due = mine.stretch().worker.since
   work(edit mine, edit due) catch e {
