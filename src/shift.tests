@@ -76,6 +76,27 @@ test "a helper who's locked out of every route is told so, and takes nothing" {
   expect unfinished_stretches("dev") == 0
 }
 
+test "a helper keeps waiting for a lock for as long as others are saving the route" {
+  var dev = open_day_for_dev()
+  lock = io.open_to_write("day/locks/bala.route")
+  lock.lock()
+  (outcome, _) = tasks.all(
+    () => dev.look_for_stretch(),
+    () => {
+      var balas = day.open("day").load("bala")
+      for load in [1, 10, 100, 10, 1] {
+        _ = tasks.sleep(1.5s)
+        balas.set_load(0, load)
+        io.save("day/routes/bala.json", json.encode(balas))
+      }
+
+      lock.unlock()
+    },
+  )
+
+  expect outcome == :taken and dev.route_name == "bala"
+}
+
 // Asha and Bala are absent. Chhaya and Dev, who have no lanes, stand at the start of Asha's.
 fn open_day_for_rivals(ashas: [ward.Lane], balas: [ward.Lane], chhayas_cart: ward.CartSize) {
   now = Clock.now()
