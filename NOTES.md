@@ -75,7 +75,7 @@
   code. A failure to save ends the process with 1, and the next one shows whether it was saved.
 - A collector has one process at a time. It waits for its own route's lock for as long as it takes,
   as when the holder is suspended, and so does `also` for the lock of its lane's route. A helper
-  waits 2 seconds, and then tries another route.
+  waits 2 seconds, and then tries another route, unless someone has saved this one meanwhile.
 - A search passes over a route that can't be read, warns, and exits with 1 at the end. The reports
   fail instead.
 - A collector with unfinished lanes in a route that can be read starts there, with no warning,

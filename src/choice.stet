@@ -15,7 +15,7 @@ pub fn Lead.accepts(self, fresh: Offer, runner_up: Lead?) -> Bool {
     or (@was_passed_over and (fresh.is_urgent() or not @offer.is_urgent()))
 }
 
-// The most times that a search may yet lock this route.
+// The most times that a search may yet read this route.
 pub spec fn tries_left(lead: Lead) -> Int {
   if not lead.was_passed_over { 3 } else if lead.offer.is_urgent() { 2 } else { 1 }
 }

@@ -67,6 +67,9 @@ pub fn Day.load(self, name: Str) -> Route {
   read_saved<Route>(@folder, route_file(name))
 }
 
+// This changes whenever the route is saved.
+pub fn Day.stamp(self, name: Str) -> io.Stat? { @folder.stat(route_file(name)) }
+
 pub fn Day.load_all(self) -> Map<Text, Route> {
   claim if succeeds {
     every name in @settings.crew { result.has(name) }

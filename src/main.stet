@@ -86,6 +86,7 @@ claim never uses files except [
   day.Day.watch_routes,
   file_watch.TreeWatch.next,
   io.Folder.read,
+  io.Folder.stat,
   io.Folder.save,
   io.Folder.sync,
   io.Folder.open,

@@ -9,7 +9,7 @@ import ./route { Offer, Refusal, Revisit, Route, Situation, Stretch, Worker }
 import ./turns
 import ./ward { Households, Kilograms, Lane, MoreHouseholds, ShiftMinutes }
 
-// A lock is held for one save. A helper who has waited this long tries the next route.
+// A lock is held for one save. A helper who has seen none for this long tries the next route.
 const patience = 2s
 
 // A collector on duty. Their present stretch is number `index` of the route of `route_name`.
@@ -319,7 +319,17 @@ pub fn Shift.look_for_stretch(edit self) -> Search {
 
     chosen = leads.remove(best)
     runner_up = leads.min_by(lead => lead.rank())
-    settlement = @settle(chosen, runner_up) catch StillLocked(_) { Settlement.lacks(:locked_out) }
+    stamp = @day.stamp(chosen.route_name)
+    settlement = @settle(chosen, runner_up) catch StillLocked(_) {
+      // If the route has been saved meanwhile, the lock isn't stuck. There's a queue for it.
+      if @day.stamp(chosen.route_name) != stamp {
+        leads.push(chosen)
+        continue
+      }
+
+      Settlement.lacks(:locked_out)
+    }
+
     match settlement {
       :taken => return :taken
       :passed_over(offer) => leads.push(Lead { ..chosen, offer, was_passed_over: true })
