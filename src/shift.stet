@@ -345,6 +345,7 @@ fn Shift.survey(edit self) -> (List<Lead>, Search) {
   helper = @stretch().worker
   var leads = List<Lead>(), otherwise = Search.nothing
   for position, route_name in @day.crew() {
+    // Each route so far is a lead, unless it has been ruled out.
     invariant every name in @day.crew()[..position] {
       is_ruled_out(name, helper) or leads.any(lead => lead.route_name == name)
     }
