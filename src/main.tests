@@ -7,45 +7,9 @@ import server/scenarios {
   CommandResult, HostProcess, becomes_true, check_all_or_nothing, check_concurrent, main_host,
   read_file, run_command, start_command, wait, write_file,
 }
-
-// Everyone takes a minute for each household, and a second for each metre.
-const crew = """
-  name,cart_kg,x,y,metres_per_minute
-  asha,100,0,0,60
-  bala,100,120,0,60
-  chhaya,100,180,0,60
-  """
-
-const long_route = """
-  lane,households,kg,x,y
-  First,10,10,0,0
-  Second,10,10,60,0
-  Third,10,10,120,0
-  Fourth,10,10,180,0
-  """
-
-const usage = "No: type begin, done, done HOUSEHOLDS, also HOUSEHOLDS LANE, cart KG, empty, "
-  + "stay MINUTES, look or quit."
-
-const short_route = "lane,households,kg,x,y\nMarket,5,30,120,0"
-
-fn with_plan(scene: fn()) {
-  files: [(Str, [u8])] = [
-    ("plan/crew.csv", crew),
-    ("plan/routes/asha.csv", long_route),
-    ("plan/routes/bala.csv", short_route),
-    ("plan/routes/chhaya.csv", "lane,households,kg,x,y"),
-  ]
-
-  scenarios.run(main, autostart: false, files: files, scene)
-}
-
-fn with_day(scene: fn()) {
-  with_plan(() => {
-    expect run_command("open day plan")
-      == CommandResult { stdout: "Opened a day of 45 households for a crew of 3.\n" }
-    scene()
-  })
+import ./scenes/helpers {
+  credit, crew, kill_and_wait, long_route, on_duty, short_route, squeezed_lines, type_line, usage,
+  with_day, with_plan, work,
 }
 
 test "a new day has everyone unserved" with scenarios {
@@ -163,27 +127,6 @@ test "a route file with more in a cart than it holds is refused" with scenarios 
   })
 }
 
-// Runs a collector's process on these lines, and returns what it printed.
-fn work(name: Str, lines: Str) -> Text {
-  result = run_command("work day {name}", input: lines)
-  expect result.exit_code == 0 and result.stderr == ""
-  result.stdout
-}
-
-// Starts a collector's process, which stays on duty.
-fn on_duty(name: Str) -> HostProcess {
-  process = start_command("work day {name}")
-  expect becomes_true(1s, () => process.stdout() != "")
-  process
-}
-
-// A collector's row of the record: served, own, for others, nobody home and unserved.
-fn credit(name: Str) -> Text {
-  record = run_command("record day").stdout
-  row = record.lines().first_where(line => line.starts_with(name)) else panic("{name} has a row")
-  row.words().list()[1..].join(" ")
-}
-
 test "a collector reports each lane, and a new process carries on" with scenarios {
   with_day(() => {
     expect work("asha", "begin\ndone\nbegin\n") == """
@@ -237,8 +180,7 @@ test "a collector has one process at a time, until it ends in any way" with scen
       stderr: "rounds: \"asha\" is already on duty in another process\n",
     }
 
-    first.signal(:kill)
-    _ = first.wait_for_exit(1s)
+    kill_and_wait(first)
     expect work("asha", "").starts_with("Next: First")
     expect run_command("work day dev")
       == CommandResult { exit_code: 1, stderr: "rounds: \"dev\" isn't in the day's crew\n" }
@@ -312,7 +254,7 @@ test "an owner who loses every lane is given no more until they type" with scena
     asha = on_duty("asha")
     bala = on_duty("bala")
     expect work("chhaya", "").starts_with("Took 1 lane, Market, from bala.")
-    asha.signal(:kill)
+    kill_and_wait(asha)
     wait(1h)
     expect bala.stdout().ends_with("from you.\nNo lanes left, cart 0/100 kg.\n")
 
@@ -341,8 +283,7 @@ test "a helper whose line is refused isn't given a stretch for it" with scenario
     asha = on_duty("asha")
     _ = on_duty("bala")
     chhaya = on_duty("chhaya")
-    asha.signal(:kill)
-    _ = asha.wait_for_exit(1s)
+    kill_and_wait(asha)
 
     chhaya.type_text(each("cart 140\n", "cart 9O\n", "qiut\n", "done\n"))
     wait(1s)
@@ -360,8 +301,7 @@ test "a killed owner is covered for, but keeps the lane that they began" with sc
     asha = on_duty("asha")
     asha.type_text("begin\n")
     expect becomes_true(1s, () => asha.stdout().contains("Serving"))
-    asha.signal(:kill)
-    _ = asha.wait_for_exit(1s)
+    kill_and_wait(asha)
 
     expect work("chhaya", "").starts_with("Took 3 lanes, Second to Fourth, from asha.")
     expect work("asha", "done\n").contains("Took 3 lanes, Second to Fourth, from chhaya.")
@@ -640,11 +580,6 @@ fn write_route(name: Str, lanes: [(Digit, Digit)]) {
 // The first line that Dev is told on this day, which is what his search found.
 fn devs_search(folder: Str) -> Text { run_command("work {folder} dev").stdout.lines()[0] }
 
-fn start_and_settle(folder: Str, name: Str) {
-  process = start_command("work {folder} {name}")
-  expect becomes_true(10s, () => process.stdout() != "")
-}
-
 test "a search finds what it would just before someone else's move, or just after" (
   ashas: FewLanes,
   balas: FewLanes,
@@ -673,13 +608,13 @@ test "a search finds what it would just before someone else's move, or just afte
 
     // Either Asha comes on duty after all, or Chhaya looks for a stretch too.
     rival = if is_rival_an_owner { "asha" } else { "chhaya" }
-    start_and_settle("after", rival)
+    _ = on_duty(rival, "after", 10s)
     in_turn = [devs_search("before"), devs_search("after")]
     (found, move) = sim.pause_at_file_operation(
       operation,
       1m,
       () => devs_search("during"),
-      _ => start_and_settle("during", rival),
+      _ => on_duty(rival, "during", 10s),
     )
 
     expect in_turn.has(found)
@@ -1032,10 +967,6 @@ fn Model.credit(self, names: [Who]) -> Text {
   "{own + for_others} {own} {for_others} {nobody_home} {unserved}"
 }
 
-fn squeezed_lines(command: Str) -> List<Text> {
-  run_command(command).stdout.lines().map(line => line.words().list().join(" "))
-}
-
 fn Model.check_reports(self, is_on_duty: [Bool]) {
   expect run_command("lanes day").stdout.lines()[1..].map(row => "{row.cut_last(',').0}")
     == @lanes.map(lane => {
@@ -1111,8 +1042,7 @@ fn play(steps: [(Who, Action)]) -> Model {
 
     if action is :dawdle(minutes) { wait(minutes * 1m) }
     if action is :go_home {
-      running.signal(:kill)
-      _ = running.wait_for_exit(1s)
+      kill_and_wait(running)
       process = none
     }
 
@@ -1121,8 +1051,7 @@ fn play(steps: [(Who, Action)]) -> Model {
 
   for process in processes {
     running = process else continue
-    running.signal(:kill)
-    _ = running.wait_for_exit(1s)
+    kill_and_wait(running)
   }
 
   model
@@ -1345,12 +1274,6 @@ test "a helper shortens and lengthens their shift, over several processes" with 
   })
 }
 
-fn type_line(process: HostProcess, line: Str) {
-  heard = process.stdout().size
-  process.type_text("{line}\n")
-  expect becomes_true(1s, () => process.stdout().size > heard)
-}
-
 test "the status says who is short of time, among those on duty" with scenarios {
   with_day(() => {
     (bala, asha) = (on_duty("bala"), on_duty("asha"))
@@ -1367,8 +1290,7 @@ test "the status says who is short of time, among those on duty" with scenarios 
       """
 
     expect asha.stdout().ends_with("cart 0/100 kg. Past your shift: 2 lanes, Third to Fourth.\n")
-    asha.signal(:kill)
-    _ = asha.wait_for_exit(1s)
+    kill_and_wait(asha)
     type_line(bala, "begin")
     expect squeezed_lines("status day")[1..]
       == ["asha asha off duty First 4 0/100 kg -", "bala bala serving Market 1 0/100 kg 5 min"]
@@ -1468,8 +1390,7 @@ test "a rehearsing collector doesn't unload for a late lane, or begin one" with 
 test "a rehearsing collector finishes a begun lane, even after their shift" with scenarios {
   with_rehearsed_shift(35, "A1,10,10,0,0\nA2,10,10,0,0", () => {
     asha = on_duty("asha")
-    asha.signal(:kill)
-    _ = asha.wait_for_exit(1s)
+    kill_and_wait(asha)
     wait(1m)
     expect run_command("work day asha")
       == CommandResult { stdout: "asha: Going home.\n", stderr: fell_behind("asha") }
@@ -1734,13 +1655,6 @@ test "a helper is given a stretch, though the clock moves its boundary as they s
   })
 }
 
-// The first line from a process that's started on this day, and stays on duty.
-fn first_answer(folder: Str, name: Str) -> Text {
-  process = start_command("work {folder} {name}")
-  expect becomes_true(10s, () => process.stdout() != "")
-  process.stdout().lines()[0]
-}
-
 test "helpers who search together take the same stretches as in turn, for little more work"
     with scenarios {
   set_time_limit(120s)
@@ -1751,8 +1665,8 @@ test "helpers who search together take the same stretches as in turn, for little
       write_like_lanes("c{number}", 3, households: 20, kg: 75, x: number * 300)
     }
 
-    helpers = List.filled_by(12, at => "r{at}")
-    for name in helpers + ["asha", "bala", "chhaya"] {
+    relief = List.filled_by(12, at => "r{at}")
+    for name in relief + ["asha", "bala", "chhaya"] {
       rows.add("{name},150,0,0\n")
       write_like_lanes(name, 0, households: 0, kg: 0, x: 0)
     }
@@ -1765,9 +1679,9 @@ test "helpers who search together take the same stretches as in turn, for little
     // A save takes longer than a search, so all have chosen before the first has a stretch.
     scenarios.set_disk_fault(:slow(20ms))
     at_first = sim.file_operations()
-    in_turn = helpers.map(name => first_answer("in_turn", name))
+    in_turn = relief.map(name => copy on_duty(name, "in_turn", 10s).stdout().lines()[0])
     halfway = sim.file_operations()
-    together = tasks.map(helpers, name => first_answer("together", name))
+    together = tasks.map(relief, name => copy on_duty(name, "together", 10s).stdout().lines()[0])
     expect together.sorted() == in_turn.sorted()
     expect sim.file_operations() - halfway <= 2 * (halfway - at_first)
   })
@@ -1908,10 +1822,7 @@ test "a rehearsing collector takes what the last to leave left, whenever that is
       operation,
       1s,
       () => work("bala", ""),
-      _ => {
-        asha.signal(:kill)
-        _ = asha.wait_for_exit(1s)
-      },
+      _ => { kill_and_wait(asha) },
     )
 
     expect credit("bala") == "25 5 20 0 0"
@@ -1932,8 +1843,7 @@ test "a rehearsing collector stays if the work moves to a route that they've jus
       () => start_command("work day chhaya").wait_for_exit(5s),
       _ => {
         _ = on_duty("asha")
-        bala.signal(:kill)
-        _ = bala.wait_for_exit(1s)
+        kill_and_wait(bala)
       },
     )
 
@@ -2016,8 +1926,7 @@ test "a rehearsing collector who's restarted at once hasn't lost the time that t
   with_rehearsed_shift(600, "A1,60,10,0,0\nA2,60,10,0,0", () => {
     asha = start_command("work day asha")
     expect becomes_true(1m, () => asha.stdout().contains("Serving: A2"))
-    asha.signal(:kill)
-    _ = asha.wait_for_exit(1s)
+    kill_and_wait(asha)
     expect work("asha", "") == "asha: Nothing is worth taking now.\n"
   })
 }

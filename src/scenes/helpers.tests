@@ -1,0 +1,80 @@
+// What the tests in this folder share. They run the real main on a simulated machine.
+import server/scenarios { CommandResult, HostProcess, becomes_true, run_command, start_command }
+import ../main
+
+// Everyone takes a minute for each household, and a second for each metre.
+pub const crew = """
+  name,cart_kg,x,y,metres_per_minute
+  asha,100,0,0,60
+  bala,100,120,0,60
+  chhaya,100,180,0,60
+  """
+
+pub const long_route = """
+  lane,households,kg,x,y
+  First,10,10,0,0
+  Second,10,10,60,0
+  Third,10,10,120,0
+  Fourth,10,10,180,0
+  """
+
+pub const short_route = "lane,households,kg,x,y\nMarket,5,30,120,0"
+
+pub const usage = "No: type begin, done, done HOUSEHOLDS, also HOUSEHOLDS LANE, cart KG, empty, "
+  + "stay MINUTES, look or quit."
+
+pub fn with_plan(scene: fn()) {
+  files: [(Str, [u8])] = [
+    ("plan/crew.csv", crew),
+    ("plan/routes/asha.csv", long_route),
+    ("plan/routes/bala.csv", short_route),
+    ("plan/routes/chhaya.csv", "lane,households,kg,x,y"),
+  ]
+
+  scenarios.run(main.main, autostart: false, files: files, scene)
+}
+
+pub fn with_day(scene: fn()) {
+  with_plan(() => {
+    expect run_command("open day plan")
+      == CommandResult { stdout: "Opened a day of 45 households for a crew of 3.\n" }
+    scene()
+  })
+}
+
+// Runs a collector's process on these lines, and returns what it printed.
+pub fn work(name: Str, lines: Str) -> Text {
+  result = run_command("work day {name}", input: lines)
+  expect result.exit_code == 0 and result.stderr == ""
+  result.stdout
+}
+
+// Starts a collector's process, which stays on duty, and waits for its first answer.
+pub fn on_duty(name: Str, folder: Str = "day", timeout: Duration = 1s) -> HostProcess {
+  process = start_command("work {folder} {name}")
+  expect becomes_true(timeout, () => process.stdout() != "")
+  process
+}
+
+// Types a line, and waits for the answer.
+pub fn type_line(process: HostProcess, line: Str) {
+  heard = process.stdout().size
+  process.type_text("{line}\n")
+  expect becomes_true(1s, () => process.stdout().size > heard)
+}
+
+pub fn kill_and_wait(process: HostProcess) {
+  process.signal(:kill)
+  _ = process.wait_for_exit(1s)
+}
+
+// A collector's row of the record: served, own, for others, nobody home and unserved.
+pub fn credit(name: Str) -> Text {
+  record = run_command("record day").stdout
+  row = record.lines().first_where(line => line.starts_with(name)) else panic("{name} has a row")
+  row.words().list()[1..].join(" ")
+}
+
+pub fn squeezed_lines(command: Str) -> List<Text> {
+  run_command(command).stdout.lines().map(line => line.words().list().join(" "))
+}
