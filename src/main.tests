@@ -7,9 +7,11 @@ import server/scenarios {
   CommandResult, HostProcess, becomes_true, check_all_or_nothing, check_concurrent, main_host,
   read_file, run_command, start_command, wait, write_file,
 }
+import ./samples
 import ./scenes/helpers {
-  credit, crew, kill_and_wait, long_route, on_duty, short_route, squeezed_lines, type_line, usage,
-  with_day, with_plan, work,
+  Digit, FewLanes, credit, crew, drawn_lanes, kill_and_wait, long_route, on_duty, open_plan,
+  short_route, squeezed_lines, type_line, usage, with_day, with_plan, work, write_numbered_route,
+  write_route,
 }
 
 test "a new day has everyone unserved" with scenarios {
@@ -79,14 +81,8 @@ fn warning_of(lane: Str) -> Text {
 test "the planner is warned of each lane that no other cart can hold" with scenarios {
   with_plan(() => {
     write_file("plan/crew.csv", "name,cart_kg,x,y\nbala,100,0,0\nasha,150,0,0\nchhaya,20,0,0")
-    write_file(
-      "plan/routes/asha.csv",
-      "lane,households,kg,x,y\nA1,10,101,0,0\nA2,20,100,50,0\nA3,30,110,100,0",
-    )
-    write_file(
-      "plan/routes/bala.csv",
-      "lane,households,kg,x,y\nB1,40,150,0,50\n\"पेठ, north\",0,1500,0,0",
-    )
+    write_route("asha", "A1,10,101,0,0\nA2,20,100,50,0\nA3,30,110,100,0")
+    write_route("bala", "B1,40,150,0,50\n\"पेठ, north\",0,1500,0,0")
     expect run_command("open day plan") == CommandResult {
       stdout: "Opened a day of 100 households for a crew of 3.\n",
       stderr: warning_of("पेठ, north (1500 kg)")
@@ -98,11 +94,11 @@ test "the planner is warned of each lane that no other cart can hold" with scena
 
 test "there's no warning of a heavy lane unless the day opens" with scenarios {
   with_day(() => {
-    write_file("plan/routes/asha.csv", long_route.replace(",10,10,", ",10,110,"))
+    write_route("asha", long_route.replace(",10,10,", ",10,110,"))
     expect run_command("open day plan").stderr
       == "rounds: can't open the day: \"day\": it already exists\n"
 
-    write_file("plan/routes/dev.csv", short_route)
+    write_route("dev", short_route)
     expect run_command("open tuesday plan").stderr
       == "rounds: the route dev.csv belongs to nobody in crew.csv\n"
   })
@@ -567,15 +563,7 @@ test "a new end of shift and a split both last, wherever either is paused" with 
   })
 }
 
-type Digit = Int where 0 <= it <= 9
-type FewLanes = List<(Digit, Digit)> where 1 <= it.size <= 3  // Each one's place and load.
 type Operation = Int where 1 <= it <= 80
-
-fn write_route(name: Str, lanes: [(Digit, Digit)]) {
-  var text = "lane,households,kg,x,y\n"
-  for at, (x, kg) in lanes { text.add("{name}{at},10,{kg * 10},{x * 60},0\n") }
-  write_file("plan/routes/{name}.csv", text)
-}
 
 // The first line that Dev is told on this day, which is what his search found.
 fn devs_search(folder: Str) -> Text { run_command("work {folder} dev").stdout.lines()[0] }
@@ -599,12 +587,10 @@ test "a search finds what it would just before someone else's move, or just afte
         dev,100,0,0,60
         """,
     )
-    write_route("asha", ashas)
-    write_route("bala", balas)
-    write_route("dev", [])
-    for folder in ["before", "after", "during"] {
-      expect run_command("open {folder} plan").exit_code == 0
-    }
+    write_numbered_route("asha", drawn_lanes(ashas))
+    write_numbered_route("bala", drawn_lanes(balas))
+    write_route("dev", "")
+    for folder in ["before", "after", "during"] { open_plan(folder) }
 
     // Either Asha comes on duty after all, or Chhaya looks for a stretch too.
     rival = if is_rival_an_owner { "asha" } else { "chhaya" }
@@ -633,7 +619,7 @@ fn rename_folder(from: Path, to: Path) {
 test "a process keeps to one day, whenever another takes the folder's name" with scenarios {
   set_time_limit(120s)
   with_day(() => {
-    expect run_command("open tuesday plan").exit_code == 0
+    open_plan("tuesday")
     operation = each(1..=120)
     (result, swap) = sim.pause_at_file_operation(
       operation,
@@ -726,8 +712,8 @@ fn rehearse(names: [Str]) -> List<CommandResult> {
 
 test "a rehearsal covers an absent collector, a cartful at a time" with scenarios {
   with_plan(() => {
-    write_file("plan/routes/asha.csv", long_route.replace(",10,10,", ",10,45,"))
-    expect run_command("open day plan --rehearse 600").exit_code == 0
+    write_route("asha", long_route.replace(",10,10,", ",10,45,"))
+    open_plan(rehearse: 600)
     expect rehearse(["bala"])[0].stdout == """
       bala: Serving: Market (5 households, 30 kg). 1 lane left, cart 0/100 kg.
       bala: Took 1 lane, Fourth, from asha.
@@ -752,12 +738,9 @@ test "a rehearsal covers an absent collector, a cartful at a time" with scenario
 
 test "a rehearsal empties a cart only if that makes room for the next lane" with scenarios {
   with_plan(() => {
-    write_file(
-      "plan/routes/asha.csv",
-      "lane,households,kg,x,y\nA,1,150,0,0\nB,1,60,0,0\nC,1,40,0,0",
-    )
-    write_file("plan/routes/bala.csv", "lane,households,kg,x,y")
-    expect run_command("open day plan --rehearse 600").exit_code == 0
+    write_route("asha", "A,1,150,0,0\nB,1,60,0,0\nC,1,40,0,0")
+    write_route("bala", "")
+    open_plan(rehearse: 600)
     expect rehearse(["asha"])[0].stdout == """
       asha: Serving: A (1 household, 150 kg). 3 lanes left, cart 0/100 kg.
       asha: Emptied the cart.
@@ -772,8 +755,8 @@ test "a rehearsal empties a cart only if that makes room for the next lane" with
 test "a rehearsal carries on if a lane is taken during the walk to it" with scenarios {
   with_plan(() => {
     write_file("plan/crew.csv", crew.replace("bala,100,120", "bala,100,3720"))
-    write_file("plan/routes/asha.csv", "lane,households,kg,x,y")
-    expect run_command("open day plan --rehearse 600").exit_code == 0
+    write_route("asha", "")
+    open_plan(rehearse: 600)
     bala = start_command("work day bala")
     wait(1s)
     expect rehearse(["chhaya"])[0].stdout.starts_with("chhaya: Took 1 lane, Market, from bala.")
@@ -784,7 +767,7 @@ test "a rehearsal carries on if a lane is taken during the walk to it" with scen
 test "whatever fails, a crew that starts again serves every household once" with scenarios {
   set_time_limit(120s)
   with_plan(() => {
-    expect run_command("open day plan --rehearse 600").exit_code == 0
+    open_plan(rehearse: 600)
     simulate(() => { _ = rehearse(["asha", "bala", "chhaya"]) })
     expect rehearse(["asha", "bala", "chhaya"]).all(result => result.exit_code == 0)
     expect credit("(all)").starts_with("45 ") and credit("(all)").ends_with(" 0 0")
@@ -1003,8 +986,8 @@ fn Model.check_reports(self, is_on_duty: [Bool]) {
 
 // Opens a day, plays these steps, and sends everyone home.
 fn play(steps: [(Who, Action)]) -> Model {
-  write_file("plan/routes/asha.csv", long_route.replace(",10,10,", ",10,35,"))
-  expect run_command("open day plan").exit_code == 0
+  write_route("asha", long_route.replace(",10,10,", ",10,35,"))
+  open_plan()
   var model = Model.new(), processes: List<HostProcess?> = [none, none, none]
   for (who, action) in steps {
     edit process = processes[Int(who)]
@@ -1143,11 +1126,8 @@ fn with_shifts(balas_row: Str, scene: fn()) {
       "plan/crew.csv",
       "name,cart_kg,x,y,shift_minutes\nasha,100,0,0,600\n{balas_row}\nchhaya,100,0,0,600\n",
     )
-    write_file(
-      "plan/routes/asha.csv",
-      "lane,households,kg,x,y\nA1,10,10,0,0\nA2,20,10,50,0\nA3,30,10,100,0\n",
-    )
-    write_file("plan/routes/bala.csv", "lane,households,kg,x,y\n")
+    write_route("asha", "A1,10,10,0,0\nA2,20,10,50,0\nA3,30,10,100,0\n")
+    write_route("bala", "")
     expect run_command("open day plan")
       == CommandResult { stdout: "Opened a day of 60 households for a crew of 3.\n" }
     scene()
@@ -1187,8 +1167,8 @@ test "a helper takes another owner's stretch if the nearest doesn't fit their sh
       "plan/crew.csv",
       "name,cart_kg,x,y,shift_minutes\nasha,100,0,0,600\nbala,100,0,0,600\nchhaya,100,180,0,9",
     )
-    write_file("plan/routes/asha.csv", "lane,households,kg,x,y\nNear,10,10,180,0")
-    expect run_command("open day plan").exit_code == 0
+    write_route("asha", "Near,10,10,180,0")
+    open_plan()
     expect work("chhaya", "").starts_with("Took 1 lane, Market, from bala.")
   })
 }
@@ -1342,9 +1322,9 @@ fn with_rehearsed_shift(minutes: Int, lanes: Str, scene: fn()) {
       "plan/crew.csv",
       "name,cart_kg,x,y,shift_minutes\nasha,100,0,0,{minutes}\nbala,100,0,0,30\nchhaya,100,0,0,0",
     )
-    write_file("plan/routes/asha.csv", "lane,households,kg,x,y\n{lanes}")
-    write_file("plan/routes/bala.csv", "lane,households,kg,x,y")
-    expect run_command("open day plan --rehearse 100").exit_code == 0
+    write_route("asha", lanes)
+    write_route("bala", "")
+    open_plan(rehearse: 100)
     scene()
   })
 }
@@ -1401,12 +1381,9 @@ test "a rehearsing collector finishes a begun lane, even after their shift" with
 test "a collector adds households to finished lanes, over several processes" with scenarios {
   with_plan(() => {
     write_file("plan/crew.csv", "name,cart_kg,x,y\nasha,100,0,0\nbala,100,100,0\nchhaya,100,0,0")
-    write_file(
-      "plan/routes/asha.csv",
-      "lane,households,kg,x,y\nA1,10,10,0,0\nTambat Ali,22,10,50,0",
-    )
-    write_file("plan/routes/bala.csv", "lane,households,kg,x,y\nB1,10,10,100,0")
-    expect run_command("open day plan").exit_code == 0
+    write_route("asha", "A1,10,10,0,0\nTambat Ali,22,10,50,0")
+    write_route("bala", "B1,10,10,100,0")
+    open_plan()
 
     next = "Next: Tambat Ali (22 households, 10 kg), 50 m away. 1 lane left, cart 10/100 kg."
     serving = "Serving: Tambat Ali (22 households, 10 kg). 1 lane left, cart 10/100 kg."
@@ -1542,8 +1519,8 @@ test "a lane's name may be typed in any case and spacing, in any script" with sc
     ("12", "12"),
   )
   with_plan(() => {
-    write_file("plan/routes/bala.csv", short_route.replace("Market", planned))
-    expect run_command("open day plan").exit_code == 0
+    write_route("bala", short_route.replace("Market", planned))
+    open_plan()
     expect work("bala", "begin\ndone 0\n ALSO  2 {typed}\r\n")
       .contains("\nServed in {planned}: 2 of 5.\n")
   })
@@ -1551,8 +1528,8 @@ test "a lane's name may be typed in any case and spacing, in any script" with sc
 
 test "a damaged route matters to an also only if no other has the lane" with scenarios {
   with_plan(() => {
-    write_file("plan/routes/chhaya.csv", "lane,households,kg,x,y\nTemple,9,10,180,0")
-    expect run_command("open day plan").exit_code == 0
+    write_route("chhaya", "Temple,9,10,180,0")
+    open_plan()
     _ = work("asha", "begin\n")
     _ = work("chhaya", "begin\ndone 1\n")
 
@@ -1629,12 +1606,6 @@ test "a route file with more revisits than a lane has households is refused" wit
   })
 }
 
-// A route of `count` like lanes, all at `x`.
-fn write_like_lanes(name: Str, count: Int, households: Int, kg: Int, x: Int) {
-  rows = List.filled_by(count, at => "{name}-{at + 1},{households},{kg},{x},0\n")
-  write_file("plan/routes/{name}.csv", "lane,households,kg,x,y\n{rows.join("")}")
-}
-
 test "a helper is given a stretch, though the clock moves its boundary as they search"
     with scenarios {
   with_plan(() => {
@@ -1643,10 +1614,10 @@ test "a helper is given a stretch, though the clock moves its boundary as they s
       "plan/crew.csv",
       "name,cart_kg,x,y,shift_minutes\n{each(rows, rows.reversed()).join("\n")}",
     )
-    write_like_lanes("asha", 200, households: 1, kg: 1, x: 0)
-    write_like_lanes("bala", 0, households: 0, kg: 0, x: 0)
-    write_like_lanes("chhaya", 15, households: 20, kg: 15, x: 300)
-    expect run_command("open day plan --rehearse 600").exit_code == 0
+    write_numbered_route("asha", List.filled(200, samples.lane(0, households: 1, kg: 1)))
+    write_route("bala", "")
+    write_numbered_route("chhaya", List.filled(15, samples.lane(300, households: 20, kg: 15)))
+    open_plan(rehearse: 600)
 
     // Each sync takes two minutes of the day, which is two of Asha's lanes.
     scenarios.set_disk_fault(:slow(200ms))
@@ -1662,19 +1633,20 @@ test "helpers who search together take the same stretches as in turn, for little
     var rows = "name,cart_kg,x,y\n"
     for number in 1..=40 {
       rows.add("c{number},150,{number * 300},0\n")
-      write_like_lanes("c{number}", 3, households: 20, kg: 75, x: number * 300)
+      write_numbered_route(
+        "c{number}",
+        List.filled(3, samples.lane(number * 300, households: 20, kg: 75)),
+      )
     }
 
     relief = List.filled_by(12, at => "r{at}")
     for name in relief + ["asha", "bala", "chhaya"] {
       rows.add("{name},150,0,0\n")
-      write_like_lanes(name, 0, households: 0, kg: 0, x: 0)
+      write_route(name, "")
     }
 
     write_file("plan/crew.csv", rows)
-    for folder in ["in_turn", "together"] {
-      expect run_command("open {folder} plan").exit_code == 0
-    }
+    for folder in ["in_turn", "together"] { open_plan(folder) }
 
     // A save takes longer than a search, so all have chosen before the first has a stretch.
     scenarios.set_disk_fault(:slow(20ms))
@@ -1695,9 +1667,9 @@ fn with_lane_that_becomes_late(balas_shift: Int, scene: fn()) {
       "name,cart_kg,x,y,shift_minutes\n"
         + "asha,100,0,0,50\nbala,100,3000,0,{balas_shift}\nchhaya,100,0,0,0",
     )
-    write_like_lanes("asha", 3, households: 10, kg: 60, x: 0)
-    write_like_lanes("bala", 1, households: 5, kg: 5, x: 3000)
-    expect run_command("open day plan --rehearse 60").exit_code == 0
+    write_numbered_route("asha", List.filled(3, samples.lane(0, households: 10, kg: 60)))
+    write_numbered_route("bala", [samples.lane(3000, households: 5, kg: 5)])
+    open_plan(rehearse: 60)
     scene()
   })
 }
@@ -1731,9 +1703,9 @@ fn open_drawn_rehearsal(ashas: FewLanes, balas: [(Digit, Digit)], shift_minutes:
       chhaya,100,3000,0,60,{shift_minutes[2]}
       """,
   )
-  write_route("asha", ashas)
-  write_route("bala", balas)
-  expect run_command("open day plan --rehearse 60").exit_code == 0
+  write_numbered_route("asha", drawn_lanes(ashas))
+  write_numbered_route("bala", drawn_lanes(balas))
+  open_plan(rehearse: 60)
 }
 
 fn saved_stretches(name: Str) -> List<route.Stretch> {
@@ -1835,7 +1807,7 @@ test "a rehearsing collector stays if the work moves to a route that they've jus
   with_plan(() => {
     // Chhaya's cart can't hold any lane, and Asha or Bala is on duty throughout.
     write_file("plan/crew.csv", crew.replace("chhaya,100", "chhaya,1"))
-    expect run_command("open day plan --rehearse 1").exit_code == 0
+    open_plan(rehearse: 1)
     bala = on_duty("bala")
     (exit_code, _) = sim.pause_at_file_operation(
       each(1..=200),
@@ -1862,7 +1834,7 @@ test "a rehearsing collector who starts after their shift says that they fell be
       "plan/crew.csv",
       "name,cart_kg,x,y,shift_minutes\nasha,100,0,0,240\nbala,100,0,0,240\nchhaya,100,0,0,240",
     )
-    expect run_command("open day plan --rehearse 3000").exit_code == 0
+    open_plan(rehearse: 3000)
     wait(5s)
     expect run_command("work day asha")
       == CommandResult { stdout: "asha: Going home.\n", stderr: fell_behind("asha") }
@@ -1945,11 +1917,8 @@ test "a name that was pasted into the plan can be typed, and prints as the plan 
     with scenarios {
   (tambat, darya) = ("Tambat\u{a0}Ali", "दर्\u{200d}या गल्ली")
   with_plan(() => {
-    write_file(
-      "plan/routes/asha.csv",
-      "lane,households,kg,x,y\n{tambat},22,10,0,0\n{darya},8,10,50,0\nA3,10,10,100,0\n",
-    )
-    expect run_command("open day plan").exit_code == 0
+    write_route("asha", "{tambat},22,10,0,0\n{darya},8,10,50,0\nA3,10,10,100,0\n")
+    open_plan()
     typed = "begin\ndone 2\nbegin\ndone 5\nalso 1 TambatAli\nalso 19 Tambat Ali\n"
       + "also 2 दर्या गल्ली\nalso 1 tam\u{ad}bat \u{200b}\u{202f} ali\n"
     expect work("asha", typed).lines().filter(line => not line.starts_with("Next: ")) == [
@@ -1992,7 +1961,7 @@ test "open and also take two names for the same lane just if they read the same"
   (second, second_read) =
     spell(pieces.filter(piece => not piece.3).map(piece => (piece.0, piece.2)))
   with_plan(() => {
-    write_file("plan/routes/bala.csv", short_route.replace("Market", first))
+    write_route("bala", short_route.replace("Market", first))
     opened = run_command("open day plan")
     if first_read == "" {
       expect opened.exit_code == 1 and opened.stderr.contains("not blank")
@@ -2002,7 +1971,7 @@ test "open and also take two names for the same lane just if they read the same"
     is_same = first_read == second_read
     expect work("bala", "begin\ndone 0\nalso 2 {second}\n").contains("\nServed in ") == is_same
 
-    write_file("plan/routes/chhaya.csv", short_route.replace("Market", second))
+    write_route("chhaya", short_route.replace("Market", second))
     reopened = run_command("open tuesday plan")
     expect reopened.stderr.contains("twice") == is_same
     expect (reopened.exit_code == 0) == (not is_same and second_read != "")
@@ -2012,9 +1981,9 @@ test "open and also take two names for the same lane just if they read the same"
 test "in a day that's already saved with two spellings, each still names its own lane"
     with scenarios {
   with_plan(() => {
-    write_file("plan/routes/asha.csv", "lane,households,kg,x,y\nT_Ali,10,1,0,0\nT Ali,20,1,0,0")
-    write_file("plan/routes/bala.csv", "lane,households,kg,x,y\nT-Ali,30,1,0,0")
-    expect run_command("open day plan").exit_code == 0
+    write_route("asha", "T_Ali,10,1,0,0\nT Ali,20,1,0,0")
+    write_route("bala", "T-Ali,30,1,0,0")
+    open_plan()
     for file in ["day/routes/asha.json", "day/routes/bala.json"] {
       saved = read_file(file) else panic("the day is open")
       write_file(file, saved.replace("T_Ali", "T\u{a0}Ali").replace("T-Ali", "T\u{202f}Ali"))

@@ -1,6 +1,10 @@
 // What the tests in this folder share. They run the real main on a simulated machine.
-import server/scenarios { CommandResult, HostProcess, becomes_true, run_command, start_command }
+import server/scenarios {
+  CommandResult, HostProcess, becomes_true, run_command, start_command, write_file,
+}
 import ../main
+import ../samples
+import ../ward { Lane }
 
 // Everyone takes a minute for each household, and a second for each metre.
 pub const crew = """
@@ -10,28 +14,58 @@ pub const crew = """
   chhaya,100,180,0,60
   """
 
+// Asha has the long route, Bala has the short one, and Chhaya has no lanes.
 pub const long_route = """
-  lane,households,kg,x,y
   First,10,10,0,0
   Second,10,10,60,0
   Third,10,10,120,0
   Fourth,10,10,180,0
   """
 
-pub const short_route = "lane,households,kg,x,y\nMarket,5,30,120,0"
+pub const short_route = "Market,5,30,120,0"
+
+const route_heading = "lane,households,kg,x,y\n"
 
 pub const usage = "No: type begin, done, done HOUSEHOLDS, also HOUSEHOLDS LANE, cart KG, empty, "
   + "stay MINUTES, look or quit."
 
 pub fn with_plan(scene: fn()) {
+  (ashas, balas) = (route_heading + long_route, route_heading + short_route)
   files: [(Str, [u8])] = [
     ("plan/crew.csv", crew),
-    ("plan/routes/asha.csv", long_route),
-    ("plan/routes/bala.csv", short_route),
-    ("plan/routes/chhaya.csv", "lane,households,kg,x,y"),
+    ("plan/routes/asha.csv", ashas),
+    ("plan/routes/bala.csv", balas),
+    ("plan/routes/chhaya.csv", route_heading),
   ]
 
   scenarios.run(main.main, autostart: false, files: files, scene)
+}
+
+pub fn write_route(name: Str, rows: Str) {
+  write_file("plan/routes/{name}.csv", route_heading + rows)
+}
+
+// The lanes are named asha-1, asha-2 and so on.
+pub fn write_numbered_route(name: Str, lanes: [Lane]) {
+  var rows = ""
+  for at, Lane { households, kg, place, .. } in lanes {
+    rows.add("{name}-{at + 1},{households},{kg},{place.x},{place.y}\n")
+  }
+
+  write_route(name, rows)
+}
+
+pub type Digit = Int where 0 <= it <= 9
+pub type FewLanes = List<(Digit, Digit)> where 1 <= it.size <= 3  // Each one's place and load.
+
+// Lanes of ten households, whose places are in minutes' walks, and loads in tens of kilograms.
+pub fn drawn_lanes(lanes: [(Digit, Digit)]) -> List<Lane> {
+  lanes.map(((x, kg)) => samples.lane(x * 60, kg: kg * 10))
+}
+
+pub fn open_plan(folder: Str = "day", rehearse: Int? = none) {
+  option = if rehearse is some(speed) { " --rehearse {speed}" } else { "" }
+  expect run_command("open {folder} plan{option}").exit_code == 0
 }
 
 pub fn with_day(scene: fn()) {
