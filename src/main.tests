@@ -5,13 +5,13 @@ import tasks
 import unix { Watch }
 import server/scenarios {
   CommandResult, HostProcess, becomes_true, check_all_or_nothing, check_concurrent, main_host,
-  read_file, run_command, start_command, wait, write_file,
+  run_command, start_command, wait, write_file,
 }
 import ./samples
 import ./scenes/helpers {
-  Digit, FewLanes, credit, crew, drawn_lanes, kill_and_wait, long_route, on_duty, open_plan,
-  short_route, squeezed_lines, type_line, usage, with_day, with_plan, work, write_numbered_route,
-  write_route,
+  Digit, FewLanes, credit, crew, damage_saved_route, drawn_lanes, edit_saved_route, kill_and_wait,
+  long_route, on_duty, open_plan, replace_saved_route, saved_route, short_route, squeezed_lines,
+  type_line, usage, with_day, with_plan, work, write_numbered_route, write_route,
 }
 
 test "a new day has everyone unserved" with scenarios {
@@ -106,8 +106,7 @@ test "there's no warning of a heavy lane unless the day opens" with scenarios {
 
 test "a route file that leaves a lane to nobody is refused" with scenarios {
   with_day(() => {
-    saved = read_file("day/routes/asha.json") else panic("the day is open")
-    write_file("day/routes/asha.json", saved.replace(`"end":4`, `"end":3`))
+    edit_saved_route("asha", `"end":4`, `"end":3`)
     result = run_command("record day")
     expect result.exit_code == 1 and result.stdout == ""
     expect result.stderr.contains(`"day/routes/asha.json" is damaged`)
@@ -116,8 +115,7 @@ test "a route file that leaves a lane to nobody is refused" with scenarios {
 
 test "a route file with more in a cart than it holds is refused" with scenarios {
   with_day(() => {
-    saved = read_file("day/routes/asha.json") else panic("the day is open")
-    write_file("day/routes/asha.json", saved.replace(`"load":0`, `"load":101`))
+    edit_saved_route("asha", `"load":0`, `"load":101`)
     result = run_command("record day")
     expect result.exit_code == 1 and result.stderr.contains(`"day/routes/asha.json" is damaged`)
   })
@@ -148,7 +146,7 @@ test "a collector reports each lane, and a new process carries on" with scenario
 test "a line that's refused changes nothing" with scenarios {
   with_day(() => {
     _ = work("asha", "begin\n")
-    saved = read_file("day/routes/asha.json")
+    saved = saved_route("asha")
     line = each(
       "begin",
       "done 11",
@@ -164,7 +162,7 @@ test "a line that's refused changes nothing" with scenarios {
       "stay 4 0",
     )
     expect work("asha", line).lines()[1].starts_with("No: ")
-    expect read_file("day/routes/asha.json") == saved
+    expect saved_route("asha") == saved
   })
 }
 
@@ -242,11 +240,7 @@ test "an owner who can't watch the files hears of a split when they next type" w
 test "an owner who loses every lane is given no more until they type" with scenarios {
   with_day(() => {
     // Bala is an hour's walk from his lane, so he loses it although he's on duty.
-    saved = read_file("day/routes/bala.json") else panic("the day is open")
-    write_file(
-      "day/routes/bala.json",
-      saved.replace(`"turn":0,"place":{"x":120`, `"turn":0,"place":{"x":3720`),
-    )
+    edit_saved_route("bala", `"turn":0,"place":{"x":120`, `"turn":0,"place":{"x":3720`)
     asha = on_duty("asha")
     bala = on_duty("bala")
     expect work("chhaya", "").starts_with("Took 1 lane, Market, from bala.")
@@ -274,8 +268,7 @@ test "a helper with a full cart is told to empty it" with scenarios {
 test "a helper whose line is refused isn't given a stretch for it" with scenarios {
   with_day(() => {
     // Chhaya is too far away to help anyone who's at work.
-    saved = read_file("day/routes/chhaya.json") else panic("the day is open")
-    write_file("day/routes/chhaya.json", saved.replace(`"x":180`, `"x":9000`))
+    edit_saved_route("chhaya", `"x":180`, `"x":9000`)
     asha = on_duty("asha")
     _ = on_duty("bala")
     chhaya = on_duty("chhaya")
@@ -401,7 +394,7 @@ test "of two absent owners, the nearer is helped first" with scenarios {
 
 test "a damaged route doesn't stop work on the others" with scenarios {
   with_day(() => {
-    write_file("day/routes/chhaya.json", "")
+    replace_saved_route("chhaya", "")
     result = run_command("work day bala", input: "begin\ndone\n")
     expect result.exit_code == 1 and result.stdout.contains("Took 4 lanes")
     expect result.stderr.contains("passing over a route")
@@ -412,7 +405,7 @@ test "a helper restarts in their lane, whichever other route is damaged" with sc
   with_day(() => {
     expect work("bala", "begin\ndone\nbegin\n")
       .contains("Took 4 lanes, First to Fourth, from asha.")
-    write_file("day/routes/{each("bala", "chhaya")}.json", "junk\n")
+    damage_saved_route(each("bala", "chhaya"))
     expect work("bala", "done\n") == """
       Serving: First (10 households, 10 kg). 4 lanes left, cart 30/100 kg.
       Next: Second (10 households, 10 kg), 60 m away. 3 lanes left, cart 40/100 kg.
@@ -428,13 +421,13 @@ test "a helper restarts in their lane, whichever other route is damaged" with sc
 test "a helper who restarts hears of a damaged route when a search meets it" with scenarios {
   with_day(() => {
     _ = work("chhaya", "begin\n")
-    chhayas = read_file("day/routes/chhaya.json") else panic("the day is open")
-    write_file("day/routes/chhaya.json", "junk\n")
+    chhayas = saved_route("chhaya")
+    damage_saved_route("chhaya")
     result = run_command("work day chhaya", input: "done\n")
     expect result.stdout.starts_with("Serving: Market") and result.stdout.contains("Took 4 lanes")
     expect result.exit_code == 1 and result.stderr.starts_with("rounds: passing over a route")
 
-    write_file("day/routes/chhaya.json", chhayas)
+    replace_saved_route("chhaya", chhayas)
     expect work("chhaya", "").starts_with("Next: First")
     expect credit("chhaya") == "5 0 5 0 40"
   })
@@ -443,21 +436,17 @@ test "a helper who restarts hears of a damaged route when a search meets it" wit
 test "a helper whose own route file was replaced carries on in the true one" with scenarios {
   with_day(() => {
     _ = work("bala", "begin\ndone\nbegin\n")
-    ashas = read_file("day/routes/asha.json") else panic("the day is open")
-    write_file("day/routes/bala.json", ashas)
+    ashas = saved_route("asha")
+    replace_saved_route("bala", ashas)
     expect work("bala", "done\n").contains("Next: Second")
-    expect read_file("day/routes/bala.json") == ashas
+    expect saved_route("bala") == ashas
   })
 }
 
 test "a route file whose handover names lanes that it lacks is refused" with scenarios {
   with_day(() => {
     _ = work("bala", "begin\ndone\n")
-    saved = read_file("day/routes/asha.json") else panic("the day is open")
-    write_file(
-      "day/routes/asha.json",
-      saved.replace(`"lane_count":4`, "\"lane_count\":{each(0, 5)}"),
-    )
+    edit_saved_route("asha", `"lane_count":4`, "\"lane_count\":{each(0, 5)}")
     result = run_command("record day")
     expect result.exit_code == 1 and result.stderr.contains(`"day/routes/asha.json" is damaged`)
   })
@@ -466,9 +455,9 @@ test "a route file whose handover names lanes that it lacks is refused" with sce
 test "a route file that has lost a helper's handover is refused" with scenarios {
   with_day(() => {
     _ = work("bala", "begin\ndone\n")
-    saved = read_file("day/routes/asha.json") else panic("the day is open")
+    saved = saved_route("asha")
     (before, some(_)) = saved.cut_text(`,"handover":{`) else panic("bala has taken a stretch")
-    write_file("day/routes/asha.json", before + `,"handover":null}]}`)
+    replace_saved_route("asha", before + `,"handover":null}]}`)
     result = run_command("record day")
     expect result.exit_code == 1 and result.stderr.contains("is damaged: breaks a rule")
   })
@@ -477,13 +466,13 @@ test "a route file that has lost a helper's handover is refused" with scenarios 
 test "nothing is recorded against a stretch that isn't the collector's" with scenarios {
   with_day(() => {
     asha = on_duty("asha")
-    balas = read_file("day/routes/bala.json") else panic("the day is open")
-    write_file("day/routes/asha.json", balas)
+    balas = saved_route("bala")
+    replace_saved_route("asha", balas)
     asha.type_text("begin\n")
     expect asha.wait_for_exit(1s) == 1
     expect asha.stderr().contains("stretch is missing from its route file")
     expect run_command("work day asha", input: "begin\n").exit_code == 1
-    expect read_file("day/routes/asha.json") == balas
+    expect saved_route("asha") == balas
   })
 }
 
@@ -1084,11 +1073,10 @@ test "an owner and a helper add to each other's lanes, as the model has it" with
 
 // Starts a collector's process while these routes are damaged, and then mends them.
 fn start_with_damage(who: Who, damaged: [Who]) -> CommandResult {
-  files = damaged.map(route => "day/routes/{route.name}.json")
-  saved = files.map(file => read_file(file) else panic("the day is open"))
-  for file in files { write_file(file, "junk\n") }
+  saved = damaged.map(owner => saved_route(owner.name))
+  for owner in damaged { damage_saved_route(owner.name) }
   result = run_command("work day {who.name}")
-  for at, file in files { write_file(file, saved[at]) }
+  for at, owner in damaged { replace_saved_route(owner.name, saved[at]) }
   result
 }
 
@@ -1491,7 +1479,7 @@ test "households of someone else's lane are credited to whoever served them" wit
 
 test "an also that's refused says why, and changes nothing" with scenarios {
   with_households_left(() => {
-    saved = read_file("day/routes/asha.json")
+    saved = saved_route("asha")
     (line, told) = each(
       ("also 5 First", "No: that lane doesn't have that many left to serve."),
       ("also 100000 First", "No: that lane doesn't have that many left to serve."),
@@ -1507,7 +1495,7 @@ test "an also that's refused says why, and changes nothing" with scenarios {
       ("also", usage),
     )
     expect work(each("asha", "bala"), line).lines()[1] == told
-    expect read_file("day/routes/asha.json") == saved
+    expect saved_route("asha") == saved
   })
 }
 
@@ -1534,10 +1522,10 @@ test "a damaged route matters to an also only if no other has the lane" with sce
     _ = work("chhaya", "begin\ndone 1\n")
 
     // Bala's file is read before Chhaya's, and may even be a copy of it.
-    chhayas = read_file("day/routes/chhaya.json") else panic("the day is open")
-    write_file("day/routes/bala.json", each("junk\n", chhayas))
+    chhayas = saved_route("chhaya")
+    replace_saved_route("bala", each("junk\n", chhayas))
     expect work("asha", "also 2 Temple\n").contains("Served in Temple: 3 of 9.")
-    expect read_file("day/routes/chhaya.json") != chhayas
+    expect saved_route("chhaya") != chhayas
 
     result = run_command("work day asha", input: "also 1 Market\ndone\n")
     expect result.stdout.lines()[1] == "No: there's no such lane in the routes that could be read."
@@ -1599,8 +1587,7 @@ test "an also and another change to its route both last, wherever either is paus
 test "a route file with more revisits than a lane has households is refused" with scenarios {
   with_households_left(() => {
     _ = work("asha", "also 4 First\n")
-    saved = read_file("day/routes/asha.json") else panic("the day is open")
-    write_file("day/routes/asha.json", saved.replace(`"households":4}`, `"households":5}`))
+    edit_saved_route("asha", `"households":4}`, `"households":5}`)
     result = run_command("record day")
     expect result.exit_code == 1 and result.stderr.contains("is damaged: breaks a rule")
   })
@@ -1709,8 +1696,7 @@ fn open_drawn_rehearsal(ashas: FewLanes, balas: [(Digit, Digit)], shift_minutes:
 }
 
 fn saved_stretches(name: Str) -> List<route.Stretch> {
-  saved = read_file("day/routes/{name}.json") else panic("the day is open")
-  json.decode_saved<route.Route>(saved).stretches
+  json.decode_saved<route.Route>(saved_route(name)).stretches
 }
 
 test "nobody leaves a rehearsal for want of a stretch, while their shift lasts and others work" (
@@ -1778,7 +1764,7 @@ test "a rehearsing collector doesn't wait for lanes whose holder is off duty" wi
 
 test "a rehearsing collector who waits is warned once of a damaged route" with scenarios {
   with_lane_that_becomes_late(30, () => {
-    write_file("day/routes/chhaya.json", "junk\n")
+    damage_saved_route("chhaya")
     bala = rehearse(["asha", "bala"])[1]
     expect bala.stdout.ends_with("Nothing is worth taking in the routes that could be read.\n")
     expect bala.exit_code == 1 and bala.stderr.count("passing over a route") == 1
@@ -1907,7 +1893,7 @@ test "a rehearsing collector who fell behind says so even if their process fails
   with_rehearsed_shift(600, "A1,60,10,0,0", () => {
     wait(7s)
     asha = on_duty("asha")
-    write_file("day/routes/asha.json", "junk\n")
+    damage_saved_route("asha")
     expect asha.wait_for_exit(1m) == 1
     expect asha.stderr().starts_with(fell_behind("asha")) and asha.stderr().contains("is damaged")
   })
@@ -1984,10 +1970,8 @@ test "in a day that's already saved with two spellings, each still names its own
     write_route("asha", "T_Ali,10,1,0,0\nT Ali,20,1,0,0")
     write_route("bala", "T-Ali,30,1,0,0")
     open_plan()
-    for file in ["day/routes/asha.json", "day/routes/bala.json"] {
-      saved = read_file(file) else panic("the day is open")
-      write_file(file, saved.replace("T_Ali", "T\u{a0}Ali").replace("T-Ali", "T\u{202f}Ali"))
-    }
+    edit_saved_route("asha", "T_Ali", "T\u{a0}Ali")
+    edit_saved_route("bala", "T-Ali", "T\u{202f}Ali")
 
     _ = work("bala", "begin\n")
     _ = work("asha", "begin\ndone 0\nbegin\ndone 0\n")

@@ -1,6 +1,6 @@
 // What the tests in this folder share. They run the real main on a simulated machine.
 import server/scenarios {
-  CommandResult, HostProcess, becomes_true, run_command, start_command, write_file,
+  CommandResult, HostProcess, becomes_true, read_file, run_command, start_command, write_file,
 }
 import ../main
 import ../samples
@@ -111,4 +111,18 @@ pub fn credit(name: Str) -> Text {
 
 pub fn squeezed_lines(command: Str) -> List<Text> {
   run_command(command).stdout.lines().map(line => line.words().list().join(" "))
+}
+
+pub fn saved_route(name: Str) -> Text {
+  read_file("day/routes/{name}.json") else panic("the day is open")
+}
+
+pub fn replace_saved_route(name: Str, text: Str) { write_file("day/routes/{name}.json", text) }
+
+pub fn damage_saved_route(name: Str) { replace_saved_route(name, "junk\n") }
+
+pub fn edit_saved_route(name: Str, before: Str, after: Str) {
+  saved = saved_route(name)
+  expect saved.contains(before)
+  replace_saved_route(name, saved.replace(before, after))
 }
