@@ -10,8 +10,9 @@ import server/scenarios {
 import ./samples
 import ./scenes/helpers {
   Digit, FewLanes, credit, crew, damage_saved_route, drawn_lanes, edit_saved_route, kill_and_wait,
-  long_route, on_duty, open_plan, replace_saved_route, saved_route, short_route, squeezed_lines,
-  type_line, usage, with_day, with_plan, work, write_numbered_route, write_route,
+  long_route, on_duty, open_plan, pause_at, replace_saved_route, saved_route, short_route,
+  squeezed_lines, type_line, usage, with_day, with_plan, work, work_interleaved,
+  write_numbered_route, write_route,
 }
 
 test "a new day has everyone unserved" with scenarios {
@@ -487,7 +488,7 @@ const two_lanes = "begin\ndone\nbegin\ndone\n"
 
 // Checks the record against what each collector was told: no lane was given to two of them, and
 // each is credited with just the lanes that they were told to serve.
-fn check_credits(transcripts: [(Str, Text)]) {
+fn check_credits(transcripts: [(Text, Text)]) {
   var served_lanes = Set<Text>(), total = 0
   for (name, transcript) in transcripts {
     var households = 0
@@ -516,17 +517,10 @@ test "an owner and a helper agree, wherever one of them is paused" with scenario
   set_time_limit(120s)
   with_day(() => {
     _ = work("bala", "begin\n")
-    (paused, other) = each(("asha", "chhaya"), ("chhaya", "asha"))
-    operation = each(1..=120)
-    (first, second) = sim.pause_at_file_operation(
-      operation,
-      5s,  // Past a helper's patience, but before an owner logs that it's waiting.
-      () => work(paused, two_lanes),
-      _ => work(other, two_lanes),
-    )
 
-    if operation == 120 { expect second is none }  // So no operation was left out.
-    check_credits([(paused, first), (other, second else "")])
+    // The pause is past a helper's patience, but ends before an owner logs that it's waiting.
+    told = work_interleaved(("asha", two_lanes), ("chhaya", two_lanes), last: 120, timeout: 5s)
+    check_credits(told)
   })
 }
 
@@ -536,17 +530,7 @@ test "a new end of shift and a split both last, wherever either is paused" with 
     _ = work("bala", "begin\n")
     owner = ("asha", "stay 0\n")
     helper = ("chhaya", "begin\ndone\n")
-    (paused, other) = each((owner, helper), (helper, owner))
-    operation = each(1..=120)
-    (first, second) = sim.pause_at_file_operation(
-      operation,
-      5s,
-      () => work(paused.0, paused.1),
-      _ => work(other.0, other.1),
-    )
-
-    if operation == 120 { expect second is none }  // So no operation was left out.
-    check_credits([(paused.0, first), (other.0, second else work(other.0, other.1))])
+    check_credits(work_interleaved(owner, helper, last: 120, timeout: 5s))
     told = work("asha", "").lines()[0]
     expect told.contains("Past your shift") or told == "Nothing worth taking fits in your shift."
   })
@@ -585,15 +569,15 @@ test "a search finds what it would just before someone else's move, or just afte
     rival = if is_rival_an_owner { "asha" } else { "chhaya" }
     _ = on_duty(rival, "after", 10s)
     in_turn = [devs_search("before"), devs_search("after")]
-    (found, move) = sim.pause_at_file_operation(
+    (found, _) = pause_at(
       operation,
-      1m,
+      last: 80,
+      timeout: 1m,
       () => devs_search("during"),
-      _ => on_duty(rival, "during", 10s),
+      () => on_duty(rival, "during", 10s),
     )
 
     expect in_turn.has(found)
-    if operation == 80 { expect move is none }  // So no operation is left out.
   })
 }
 
@@ -609,18 +593,17 @@ test "a process keeps to one day, whenever another takes the folder's name" with
   set_time_limit(120s)
   with_day(() => {
     open_plan("tuesday")
-    operation = each(1..=120)
-    (result, swap) = sim.pause_at_file_operation(
-      operation,
-      1m,
+    (result, swap) = pause_at(
+      each(1..=120),
+      last: 120,
+      timeout: 1m,
       () => run_command("work day chhaya", input: "begin\ndone 3\n"),
-      _ => {
+      () => {
         rename_folder("day", "monday")
         rename_folder("tuesday", "day")
       },
     )
 
-    if operation == 120 { expect swap is none }  // So no operation was left out.
     if swap is none { return }
 
     // A watch can't be set up on a folder that moves meanwhile, and she's warned of that.
@@ -1569,17 +1552,7 @@ test "an also and another change to its route both last, wherever either is paus
   with_households_left(() => {
     adder = ("bala", "also 3 First\n")
     (rival, row) = each((("asha", "done\n"), "16 16 0 1 20"), (("chhaya", ""), "0 0 0 0 20"))
-    (paused, other) = each((adder, rival), (rival, adder))
-    operation = each(1..=80)
-    (_, second) = sim.pause_at_file_operation(
-      operation,
-      1s,  // Within a helper's patience.
-      () => work(paused.0, paused.1),
-      _ => work(other.0, other.1),
-    )
-
-    if operation == 80 { expect second is none }  // So no operation was left out.
-    if second is none { _ = work(other.0, other.1) }
+    _ = work_interleaved(adder, rival, last: 80, timeout: 1s)  // That's within a helper's patience.
     expect firsts_count() == "9" and credit("bala") == "3 0 3 0 5" and credit(rival.0) == row
   })
 }
@@ -1775,12 +1748,12 @@ test "a rehearsing collector takes what the last to leave left, whenever that is
   set_time_limit(120s)
   with_lane_that_becomes_late(480, () => {
     asha = on_duty("asha")
-    operation = each(1..=200)
-    _ = sim.pause_at_file_operation(
-      operation,
-      1s,
+    _ = pause_at(
+      each(1..=200),
+      last: none,  // He searches for as long as she's on duty.
+      timeout: 1s,
       () => work("bala", ""),
-      _ => { kill_and_wait(asha) },
+      () => kill_and_wait(asha),
     )
 
     expect credit("bala") == "25 5 20 0 0"
@@ -1795,11 +1768,12 @@ test "a rehearsing collector stays if the work moves to a route that they've jus
     write_file("plan/crew.csv", crew.replace("chhaya,100", "chhaya,1"))
     open_plan(rehearse: 1)
     bala = on_duty("bala")
-    (exit_code, _) = sim.pause_at_file_operation(
+    (exit_code, _) = pause_at(
       each(1..=200),
-      1s,
+      last: none,  // She searches for as long as anyone's on duty.
+      timeout: 1s,
       () => start_command("work day chhaya").wait_for_exit(5s),
-      _ => {
+      () => {
         _ = on_duty("asha")
         kill_and_wait(bala)
       },

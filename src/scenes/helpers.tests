@@ -1,4 +1,5 @@
 // What the tests in this folder share. They run the real main on a simulated machine.
+import sim
 import server/scenarios {
   CommandResult, HostProcess, becomes_true, read_file, run_command, start_command, write_file,
 }
@@ -125,4 +126,39 @@ pub fn edit_saved_route(name: Str, before: Str, after: Str) {
   saved = saved_route(name)
   expect saved.contains(before)
   replace_saved_route(name, saved.replace(before, after))
+}
+
+// Runs `first`, and pauses its process just before that file operation while `second` runs, for
+// `timeout` at the longest. `second` isn't run if `first` ends sooner. It has to end before the
+// `last` operation that a test tries, so that none is left out.
+pub fn pause_at<A, B>(
+  operation: Int,
+  last: Int?,
+  timeout: Duration,
+  first: concurrent fn() -> A,
+  second: concurrent fn() -> B,
+) -> (A, B?) {
+  results = sim.pause_at_file_operation(operation, timeout, first, _ => second())
+  if operation == last { expect results.1 is none }
+  results
+}
+
+// Each of two collectors types their lines. In one run after another, either is paused at each of
+// their file operations while the other works, or else ends first. Returns what each was told.
+pub fn work_interleaved(
+  a: (Str, Str),
+  b: (Str, Str),
+  last: Int,
+  timeout: Duration,
+) -> List<(Text, Text)> {
+  ((paused, paused_lines), (other, other_lines)) = each((a, b), (b, a))
+  (first, second) = pause_at(
+    each(1..=last),
+    last,
+    timeout,
+    () => work(paused, paused_lines),
+    () => work(other, other_lines),
+  )
+
+  [(paused, first), (other, second else work(other, other_lines))]
 }
