@@ -162,3 +162,7 @@ pub fn work_interleaved(
 
   [(paused, first), (other, second else work(other, other_lines))]
 }
+
+pub type Who = asha | bala | chhaya
+
+pub type Minutes = Int where 0 <= it <= 60
