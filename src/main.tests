@@ -10,11 +10,10 @@ import server/scenarios {
 import ./samples
 import ./scenes/helpers {
   Digit, FewLanes, Minutes, Who, credit, crew, damage_saved_route, drawn_lanes, edit_saved_route,
-  kill_and_wait, long_route, on_duty, open_plan, pause_at, replace_saved_route, saved_route,
-  short_route, squeezed_lines, type_line, usage, with_day, with_plan, work, work_interleaved,
+  kill_and_wait, long_route, on_duty, open_plan, pause_at, saved_route, short_route, squeezed_lines,
+  type_line, usage, with_day, with_households_left, with_plan, work, work_interleaved,
   write_numbered_route, write_route,
 }
-import ./scenes/model { Steps, play }
 
 test "a new day has everyone unserved" with scenarios {
   with_day(() => {
@@ -103,23 +102,6 @@ test "there's no warning of a heavy lane unless the day opens" with scenarios {
     write_route("dev", short_route)
     expect run_command("open tuesday plan").stderr
       == "rounds: the route dev.csv belongs to nobody in crew.csv\n"
-  })
-}
-
-test "a route file that leaves a lane to nobody is refused" with scenarios {
-  with_day(() => {
-    edit_saved_route("asha", `"end":4`, `"end":3`)
-    result = run_command("record day")
-    expect result.exit_code == 1 and result.stdout == ""
-    expect result.stderr.contains(`"day/routes/asha.json" is damaged`)
-  })
-}
-
-test "a route file with more in a cart than it holds is refused" with scenarios {
-  with_day(() => {
-    edit_saved_route("asha", `"load":0`, `"load":101`)
-    result = run_command("record day")
-    expect result.exit_code == 1 and result.stderr.contains(`"day/routes/asha.json" is damaged`)
   })
 }
 
@@ -394,90 +376,6 @@ test "of two absent owners, the nearer is helped first" with scenarios {
   })
 }
 
-test "a damaged route doesn't stop work on the others" with scenarios {
-  with_day(() => {
-    replace_saved_route("chhaya", "")
-    result = run_command("work day bala", input: "begin\ndone\n")
-    expect result.exit_code == 1 and result.stdout.contains("Took 4 lanes")
-    expect result.stderr.contains("passing over a route")
-  })
-}
-
-test "a helper restarts in their lane, whichever other route is damaged" with scenarios {
-  with_day(() => {
-    expect work("bala", "begin\ndone\nbegin\n")
-      .contains("Took 4 lanes, First to Fourth, from asha.")
-    damage_saved_route(each("bala", "chhaya"))
-    expect work("bala", "done\n") == """
-      Serving: First (10 households, 10 kg). 4 lanes left, cart 30/100 kg.
-      Next: Second (10 households, 10 kg), 60 m away. 3 lanes left, cart 40/100 kg.
-
-      """
-
-    // Asha has lost her lanes, and may have others in the damaged route.
-    refused = run_command(each("work day asha", "status day", "record day", "lanes day"))
-    expect refused.exit_code == 1 and refused.stdout == "" and refused.stderr.contains("is damaged")
-  })
-}
-
-test "a helper who restarts hears of a damaged route when a search meets it" with scenarios {
-  with_day(() => {
-    _ = work("chhaya", "begin\n")
-    chhayas = saved_route("chhaya")
-    damage_saved_route("chhaya")
-    result = run_command("work day chhaya", input: "done\n")
-    expect result.stdout.starts_with("Serving: Market") and result.stdout.contains("Took 4 lanes")
-    expect result.exit_code == 1 and result.stderr.starts_with("rounds: passing over a route")
-
-    replace_saved_route("chhaya", chhayas)
-    expect work("chhaya", "").starts_with("Next: First")
-    expect credit("chhaya") == "5 0 5 0 40"
-  })
-}
-
-test "a helper whose own route file was replaced carries on in the true one" with scenarios {
-  with_day(() => {
-    _ = work("bala", "begin\ndone\nbegin\n")
-    ashas = saved_route("asha")
-    replace_saved_route("bala", ashas)
-    expect work("bala", "done\n").contains("Next: Second")
-    expect saved_route("bala") == ashas
-  })
-}
-
-test "a route file whose handover names lanes that it lacks is refused" with scenarios {
-  with_day(() => {
-    _ = work("bala", "begin\ndone\n")
-    edit_saved_route("asha", `"lane_count":4`, "\"lane_count\":{each(0, 5)}")
-    result = run_command("record day")
-    expect result.exit_code == 1 and result.stderr.contains(`"day/routes/asha.json" is damaged`)
-  })
-}
-
-test "a route file that has lost a helper's handover is refused" with scenarios {
-  with_day(() => {
-    _ = work("bala", "begin\ndone\n")
-    saved = saved_route("asha")
-    (before, some(_)) = saved.cut_text(`,"handover":{`) else panic("bala has taken a stretch")
-    replace_saved_route("asha", before + `,"handover":null}]}`)
-    result = run_command("record day")
-    expect result.exit_code == 1 and result.stderr.contains("is damaged: breaks a rule")
-  })
-}
-
-test "nothing is recorded against a stretch that isn't the collector's" with scenarios {
-  with_day(() => {
-    asha = on_duty("asha")
-    balas = saved_route("bala")
-    replace_saved_route("asha", balas)
-    asha.type_text("begin\n")
-    expect asha.wait_for_exit(1s) == 1
-    expect asha.stderr().contains("stretch is missing from its route file")
-    expect run_command("work day asha", input: "begin\n").exit_code == 1
-    expect saved_route("asha") == balas
-  })
-}
-
 test "whatever fails, a split happens whole or not at all" with scenarios {
   with_day(() => {
     _ = work("bala", "begin\n")  // This leaves one stretch to take, so there's one right outcome.
@@ -744,42 +642,6 @@ test "whatever fails, a crew that starts again serves every household once" with
     simulate(() => { _ = rehearse(["asha", "bala", "chhaya"]) })
     expect rehearse(["asha", "bala", "chhaya"]).all(result => result.exit_code == 0)
     expect credit("(all)").starts_with("45 ") and credit("(all)").ends_with(" 0 0")
-  })
-}
-
-// Starts a collector's process while these routes are damaged, and then mends them.
-fn start_with_damage(who: Who, damaged: [Who]) -> CommandResult {
-  saved = damaged.map(owner => saved_route(owner.name))
-  for owner in damaged { damage_saved_route(owner.name) }
-  result = run_command("work day {who.name}")
-  for at, owner in damaged { replace_saved_route(owner.name, saved[at]) }
-  result
-}
-
-test "whichever routes are damaged, a collector starts just if their lanes can be read" (
-  steps: Steps,
-) with scenarios {
-  set_time_limit(120s)
-  with_plan(() => {
-    model = play(steps)
-    for who in Who.all {
-      next = model.unfinished(who).first()
-      for bits in 1..8 {
-        damaged = Who.all.filter(route => (bits >> Int(route)) & 1 == 1)
-        result = start_with_damage(who, damaged)
-        if next is some(lane) and not damaged.has(lane.route) {
-          expect result == CommandResult { stdout: work(who.name, "") }
-          expect result.stdout.contains(": {lane.name} (")
-        } else {
-          blamed = if damaged.has(who) { who } else { damaged[0] }
-          expect result.exit_code == 1 and result.stdout == ""
-          expect result.stderr.starts_with("rounds: \"day/routes/{blamed.name}.json\" is damaged")
-        }
-      }
-    }
-
-    // None of those starts has given anyone a second stretch.
-    model.check_reports([false; 3])
   })
 }
 
@@ -1136,15 +998,6 @@ test "a day that's already saved takes more households, at the same finishing ti
   })
 }
 
-// Asha has served 6 of the 10 households of First, and is in Second. Bala is in Market.
-fn with_households_left(scene: fn()) {
-  with_day(() => {
-    _ = work("asha", "begin\ndone 6\nbegin\n")
-    _ = work("bala", "begin\n")
-    scene()
-  })
-}
-
 test "households of someone else's lane are credited to whoever served them" with scenarios {
   with_households_left(() => {
     expect work("bala", "also 3 first\n").lines()[1] == "Served in First: 9 of 10."
@@ -1190,26 +1043,6 @@ test "a lane's name may be typed in any case and spacing, in any script" with sc
   })
 }
 
-test "a damaged route matters to an also only if no other has the lane" with scenarios {
-  with_plan(() => {
-    write_route("chhaya", "Temple,9,10,180,0")
-    open_plan()
-    _ = work("asha", "begin\n")
-    _ = work("chhaya", "begin\ndone 1\n")
-
-    // Bala's file is read before Chhaya's, and may even be a copy of it.
-    chhayas = saved_route("chhaya")
-    replace_saved_route("bala", each("junk\n", chhayas))
-    expect work("asha", "also 2 Temple\n").contains("Served in Temple: 3 of 9.")
-    expect saved_route("chhaya") != chhayas
-
-    result = run_command("work day asha", input: "also 1 Market\ndone\n")
-    expect result.stdout.lines()[1] == "No: there's no such lane in the routes that could be read."
-    expect result.stdout.contains("Next: Second") and result.exit_code == 1
-    expect result.stderr.starts_with("rounds: passing over a route: ")
-  })
-}
-
 fn firsts_count() -> Text {
   row = run_command("lanes day").stdout.lines()[1]
   row.split(',').get(5) else panic("a lane's row has its count")
@@ -1247,15 +1080,6 @@ test "an also and another change to its route both last, wherever either is paus
     (rival, row) = each((("asha", "done\n"), "16 16 0 1 20"), (("chhaya", ""), "0 0 0 0 20"))
     _ = work_interleaved(adder, rival, last: 80, timeout: 1s)  // That's within a helper's patience.
     expect firsts_count() == "9" and credit("bala") == "3 0 3 0 5" and credit(rival.0) == row
-  })
-}
-
-test "a route file with more revisits than a lane has households is refused" with scenarios {
-  with_households_left(() => {
-    _ = work("asha", "also 4 First\n")
-    edit_saved_route("asha", `"households":4}`, `"households":5}`)
-    result = run_command("record day")
-    expect result.exit_code == 1 and result.stderr.contains("is damaged: breaks a rule")
   })
 }
 

@@ -166,3 +166,12 @@ pub fn work_interleaved(
 pub type Who = asha | bala | chhaya
 
 pub type Minutes = Int where 0 <= it <= 60
+
+// Asha has served 6 of the 10 households of First, and is in Second. Bala is in Market.
+pub fn with_households_left(scene: fn()) {
+  with_day(() => {
+    _ = work("asha", "begin\ndone 6\nbegin\n")
+    _ = work("bala", "begin\n")
+    scene()
+  })
+}
