@@ -175,3 +175,7 @@ pub fn with_households_left(scene: fn()) {
     scene()
   })
 }
+
+pub fn fell_behind(name: Str) -> Text {
+  "rounds: {name} fell behind the rehearsal's clock, so start sooner or use a lower speed\n"
+}
