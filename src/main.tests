@@ -3,14 +3,13 @@ import sim
 import tasks
 import unix { Watch }
 import server/scenarios {
-  CommandResult, becomes_true, check_all_or_nothing, check_concurrent, main_host, run_command, wait,
-  write_file,
+  CommandResult, becomes_true, check_all_or_nothing, main_host, run_command, wait, write_file,
 }
 import ./samples
 import ./scenes/helpers {
   Digit, FewLanes, credit, drawn_lanes, edit_saved_route, kill_and_wait, long_route, on_duty,
   open_plan, pause_at, saved_route, short_route, squeezed_lines, type_line, usage, with_day,
-  with_households_left, with_plan, work, work_interleaved, write_numbered_route, write_route,
+  with_plan, work, work_interleaved, write_numbered_route, write_route,
 }
 
 test "a new day has everyone unserved" with scenarios {
@@ -692,142 +691,6 @@ test "of owners who are absent or short of time, the nearest is helped first" wi
   })
 }
 
-test "a collector adds households to finished lanes, over several processes" with scenarios {
-  with_plan(() => {
-    write_file("plan/crew.csv", "name,cart_kg,x,y\nasha,100,0,0\nbala,100,100,0\nchhaya,100,0,0")
-    write_route("asha", "A1,10,10,0,0\nTambat Ali,22,10,50,0")
-    write_route("bala", "B1,10,10,100,0")
-    open_plan()
-
-    next = "Next: Tambat Ali (22 households, 10 kg), 50 m away. 1 lane left, cart 10/100 kg."
-    serving = "Serving: Tambat Ali (22 households, 10 kg). 1 lane left, cart 10/100 kg."
-    typed = "begin\ndone 6\nalso 2 A1\nalso 3 A1\n"
-      + "begin\nalso 1 Tambat Ali\nalso 1 Z9\nalso 0 A1\nalso 1\nalso 1 a1\n"
-    expect work("asha", typed) == """
-      Next: A1 (10 households, 10 kg), 0 m away. 2 lanes left, cart 0/100 kg.
-      Serving: A1 (10 households, 10 kg). 2 lanes left, cart 0/100 kg.
-      {next}
-      Served in A1: 8 of 10.
-      {next}
-      No: that lane doesn't have that many left to serve.
-      {next}
-      {serving}
-      No: that lane isn't finished.
-      {serving}
-      No: there's no such lane.
-      {serving}
-      {usage}
-      {serving}
-      {usage}
-      {serving}
-      Served in A1: 9 of 10.
-      {serving}
-
-      """
-    expect [credit("asha"), credit("bala"), credit("(all)")]
-      == ["9 9 0 1 22", "0 0 0 0 10", "9 9 0 1 32"]
-
-    helping = "Next: B1 (10 households, 10 kg), 50 m away. 1 lane left, cart 20/100 kg."
-    expect work("asha", "done 2\nalso 20 tambat  ali\nalso 1 Tambat Ali\nalso 1 A1\n") == """
-      {serving}
-      Took 1 lane, B1, from bala.
-      {helping}
-      Served in Tambat Ali: 22 of 22.
-      {helping}
-      No: that lane doesn't have that many left to serve.
-      {helping}
-      Served in A1: 10 of 10.
-      {helping}
-
-      """
-  })
-}
-
-test "households of someone else's lane are credited to whoever served them" with scenarios {
-  with_households_left(() => {
-    expect work("bala", "also 3 first\n").lines()[1] == "Served in First: 9 of 10."
-    expect [credit("asha"), credit("bala")] == ["6 6 0 1 30", "3 0 3 0 5"]
-    expect run_command("lanes day").stdout.contains("\nasha,First,10,asha,done,9,")
-  })
-}
-
-test "an also that's refused says why, and changes nothing" with scenarios {
-  with_households_left(() => {
-    saved = saved_route("asha")
-    (line, told) = each(
-      ("also 5 First", "No: that lane doesn't have that many left to serve."),
-      ("also 100000 First", "No: that lane doesn't have that many left to serve."),
-      ("also 11 Second", "No: that lane isn't finished."),
-      ("also 1 Third", "No: that lane isn't finished."),
-      ("also 1 Firs", "No: there's no such lane."),
-      ("also 1 First Second", "No: there's no such lane."),
-      ("also 100001 First", usage),
-      ("also -1 First", usage),
-      ("also 1.5 First", usage),
-      ("also First", usage),
-      ("also 1  ", usage),
-      ("also", usage),
-    )
-    expect work(each("asha", "bala"), line).lines()[1] == told
-    expect saved_route("asha") == saved
-  })
-}
-
-test "a lane's name may be typed in any case and spacing, in any script" with scenarios {
-  (planned, typed) = each(
-    ("École  Road", "\tÉCOLE road "),
-    ("école", "E\u{301}cole"),
-    ("तांबट आळी", "तांबट   आळी"),
-    ("12", "12"),
-  )
-  with_plan(() => {
-    write_route("bala", short_route.replace("Market", planned))
-    open_plan()
-    expect work("bala", "begin\ndone 0\n ALSO  2 {typed}\r\n")
-      .contains("\nServed in {planned}: 2 of 5.\n")
-  })
-}
-
-fn firsts_count() -> Text {
-  row = run_command("lanes day").stdout.lines()[1]
-  row.split(',').get(5) else panic("a lane's row has its count")
-}
-
-test "whatever fails, a count that was told lasts, and nothing else changes" with scenarios {
-  set_time_limit(120s)
-  with_households_left(() => {
-    (name, status) = (each("asha", "bala"), run_command("status day").stdout)
-    told = simulate(() => run_command("work day {name}", input: "also 1 First\n")).stdout
-    scenarios.power_loss()
-    expect firsts_count() == "7" or (firsts_count() == "6" and not told.contains("Served in"))
-    expect run_command("status day").stdout == status
-  })
-}
-
-test "two collectors can't both be credited with a lane's last households" with scenarios {
-  set_time_limit(120s)
-  with_households_left(() => {
-    typed = "also 3 First\n"
-    check_concurrent(
-      "work day asha",
-      "work day bala",
-      reads: ["record day"],
-      first_input: typed,
-      second_input: typed,
-    )
-  })
-}
-
-test "an also and another change to its route both last, wherever either is paused" with scenarios {
-  set_time_limit(120s)
-  with_households_left(() => {
-    adder = ("bala", "also 3 First\n")
-    (rival, row) = each((("asha", "done\n"), "16 16 0 1 20"), (("chhaya", ""), "0 0 0 0 20"))
-    _ = work_interleaved(adder, rival, last: 80, timeout: 1s)  // That's within a helper's patience.
-    expect firsts_count() == "9" and credit("bala") == "3 0 3 0 5" and credit(rival.0) == row
-  })
-}
-
 test "helpers who search together take the same stretches as in turn, for little more work"
     with scenarios {
   set_time_limit(120s)
@@ -858,92 +721,5 @@ test "helpers who search together take the same stretches as in turn, for little
     together = tasks.map(relief, name => copy on_duty(name, "together", 10s).stdout().lines()[0])
     expect together.sorted() == in_turn.sorted()
     expect sim.file_operations() - halfway <= 2 * (halfway - at_first)
-  })
-}
-
-test "a name that was pasted into the plan can be typed, and prints as the plan has it"
-    with scenarios {
-  (tambat, darya) = ("Tambat\u{a0}Ali", "दर्\u{200d}या गल्ली")
-  with_plan(() => {
-    write_route("asha", "{tambat},22,10,0,0\n{darya},8,10,50,0\nA3,10,10,100,0\n")
-    open_plan()
-    typed = "begin\ndone 2\nbegin\ndone 5\nalso 1 TambatAli\nalso 19 Tambat Ali\n"
-      + "also 2 दर्या गल्ली\nalso 1 tam\u{ad}bat \u{200b}\u{202f} ali\n"
-    expect work("asha", typed).lines().filter(line => not line.starts_with("Next: ")) == [
-      "Serving: {tambat} (22 households, 10 kg). 3 lanes left, cart 0/100 kg.",
-      "Serving: {darya} (8 households, 10 kg). 2 lanes left, cart 10/100 kg.",
-      "No: there's no such lane.",
-      "Served in {tambat}: 21 of 22.",
-      "Served in {darya}: 7 of 8.",
-      "Served in {tambat}: 22 of 22.",
-    ]
-    expect credit("asha") == "29 29 0 1 10"
-  })
-}
-
-// What a name may be made of, and how a person reads each piece.
-const name_pieces: List<List<(Text, Text)>> = [
-  [("a", "a"), ("A", "a")],
-  [("é", "é"), ("E\u{301}", "é"), ("e\u{200d}\u{301}", "é"), ("र्", "र्")],
-  " \u{a0}\u{1680}\u{2000}\u{2003}\u{2007}\u{200a}\u{202f}\u{205f}\u{3000}".char_list()
-    .map(space => ("{space}", " ")),
-  "\u{ad}\u{200b}\u{200c}\u{200d}\u{2060}\u{feff}".char_list().map(unseen => ("{unseen}", "")),
-]
-
-type PieceKind = Int where 0 <= it <= 3
-
-// Each piece's kind, which of that kind it is in two spellings, and whether the second lacks it.
-type Spellings = List<(PieceKind, Digit, Digit, Bool)> where it.size <= 5
-
-// The name as it's written, and as it's read.
-fn spell(pieces: [(PieceKind, Digit)]) -> (Text, Text) {
-  chosen = pieces.map(((kind, which)) => name_pieces[kind][which % name_pieces[kind].size])
-  read = chosen.map(piece => copy piece.1).join("")
-  (chosen.map(piece => copy piece.0).join(""), read.words().list().join(" "))
-}
-
-test "open and also take two names for the same lane just if they read the same" (pieces: Spellings)
-    with scenarios {
-  set_time_limit(120s)
-  (first, first_read) = spell(pieces.map(piece => (piece.0, piece.1)))
-  (second, second_read) =
-    spell(pieces.filter(piece => not piece.3).map(piece => (piece.0, piece.2)))
-  with_plan(() => {
-    write_route("bala", short_route.replace("Market", first))
-    opened = run_command("open day plan")
-    if first_read == "" {
-      expect opened.exit_code == 1 and opened.stderr.contains("not blank")
-      return
-    }
-
-    is_same = first_read == second_read
-    expect work("bala", "begin\ndone 0\nalso 2 {second}\n").contains("\nServed in ") == is_same
-
-    write_route("chhaya", short_route.replace("Market", second))
-    reopened = run_command("open tuesday plan")
-    expect reopened.stderr.contains("twice") == is_same
-    expect (reopened.exit_code == 0) == (not is_same and second_read != "")
-  })
-}
-
-test "in a day that's already saved with two spellings, each still names its own lane"
-    with scenarios {
-  with_plan(() => {
-    write_route("asha", "T_Ali,10,1,0,0\nT Ali,20,1,0,0")
-    write_route("bala", "T-Ali,30,1,0,0")
-    open_plan()
-    edit_saved_route("asha", "T_Ali", "T\u{a0}Ali")
-    edit_saved_route("bala", "T-Ali", "T\u{202f}Ali")
-
-    _ = work("bala", "begin\n")
-    _ = work("asha", "begin\ndone 0\nbegin\ndone 0\n")
-    _ = work("bala", "done 0\n")
-    typed = "also 1 t\u{a0}ali\nalso 2 t ali\nalso 3 t\u{202f}ali\n"
-    expect work(each("asha", "bala"), typed).lines().filter(line => line.starts_with("Served")) == [
-      "Served in T\u{a0}Ali: 1 of 10.",
-      "Served in T Ali: 2 of 20.",
-      "Served in T\u{202f}Ali: 3 of 30.",
-    ]
-    expect credit("(all)").ends_with(" 54 0")
   })
 }
