@@ -30,6 +30,21 @@ const route_heading = "lane,households,kg,x,y\n"
 pub const usage = "No: type begin, done, done HOUSEHOLDS, also HOUSEHOLDS LANE, cart KG, empty, "
   + "stay MINUTES, look or quit."
 
+pub fn fell_behind(name: Str) -> Text {
+  "rounds: {name} fell behind the rehearsal's clock, so start sooner or use a lower speed\n"
+}
+
+// What tests draw their inputs from.
+pub type Who = asha | bala | chhaya
+pub type Minutes = Int where 0 <= it <= 60
+pub type Digit = Int where 0 <= it <= 9
+pub type FewLanes = List<(Digit, Digit)> where 1 <= it.size <= 3  // Each one's place and load.
+
+// Lanes of ten households, whose places are in minutes' walks, and loads in tens of kilograms.
+pub fn drawn_lanes(lanes: [(Digit, Digit)]) -> List<Lane> {
+  lanes.map(((x, kg)) => samples.lane(x * 60, kg: kg * 10))
+}
+
 pub fn with_plan(scene: fn()) {
   (ashas, balas) = (route_heading + long_route, route_heading + short_route)
   files: [(Str, [u8])] = [
@@ -40,6 +55,23 @@ pub fn with_plan(scene: fn()) {
   ]
 
   scenarios.run(main.main, autostart: false, files: files, scene)
+}
+
+pub fn with_day(scene: fn()) {
+  with_plan(() => {
+    expect run_command("open day plan")
+      == CommandResult { stdout: "Opened a day of 45 households for a crew of 3.\n" }
+    scene()
+  })
+}
+
+// Asha has served 6 of the 10 households of First, and is in Second. Bala is in Market.
+pub fn with_households_left(scene: fn()) {
+  with_day(() => {
+    _ = work("asha", "begin\ndone 6\nbegin\n")
+    _ = work("bala", "begin\n")
+    scene()
+  })
 }
 
 pub fn write_route(name: Str, rows: Str) {
@@ -56,25 +88,9 @@ pub fn write_numbered_route(name: Str, lanes: [Lane]) {
   write_route(name, rows)
 }
 
-pub type Digit = Int where 0 <= it <= 9
-pub type FewLanes = List<(Digit, Digit)> where 1 <= it.size <= 3  // Each one's place and load.
-
-// Lanes of ten households, whose places are in minutes' walks, and loads in tens of kilograms.
-pub fn drawn_lanes(lanes: [(Digit, Digit)]) -> List<Lane> {
-  lanes.map(((x, kg)) => samples.lane(x * 60, kg: kg * 10))
-}
-
 pub fn open_plan(folder: Str = "day", rehearse: Int? = none) {
   option = if rehearse is some(speed) { " --rehearse {speed}" } else { "" }
   expect run_command("open {folder} plan{option}").exit_code == 0
-}
-
-pub fn with_day(scene: fn()) {
-  with_plan(() => {
-    expect run_command("open day plan")
-      == CommandResult { stdout: "Opened a day of 45 households for a crew of 3.\n" }
-    scene()
-  })
 }
 
 // Runs a collector's process on these lines, and returns what it printed.
@@ -161,21 +177,4 @@ pub fn work_interleaved(
   )
 
   [(paused, first), (other, second else work(other, other_lines))]
-}
-
-pub type Who = asha | bala | chhaya
-
-pub type Minutes = Int where 0 <= it <= 60
-
-// Asha has served 6 of the 10 households of First, and is in Second. Bala is in Market.
-pub fn with_households_left(scene: fn()) {
-  with_day(() => {
-    _ = work("asha", "begin\ndone 6\nbegin\n")
-    _ = work("bala", "begin\n")
-    scene()
-  })
-}
-
-pub fn fell_behind(name: Str) -> Text {
-  "rounds: {name} fell behind the rehearsal's clock, so start sooner or use a lower speed\n"
 }

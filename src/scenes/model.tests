@@ -1,7 +1,7 @@
 // A plain model of a whole day, which follows what each collector types and is told.
 import server/scenarios { HostProcess, run_command, wait }
 import ./helpers {
-  Minutes, Who, credit, kill_and_wait, long_route, on_duty, open_plan, squeezed_lines, with_plan,
+  Minutes, Who, kill_and_wait, long_route, on_duty, open_plan, squeezed_lines, with_plan,
   write_route,
 }
 

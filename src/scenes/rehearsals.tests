@@ -65,6 +65,8 @@ fn saved_stretches(name: Str) -> List<route.Stretch> {
   json.decode_saved<route.Route>(saved_route(name)).stretches
 }
 
+// Working a stretch.
+
 test "a rehearsal covers an absent collector, a cartful at a time" with scenarios {
   with_plan(() => {
     write_route("asha", long_route.replace(",10,10,", ",10,45,"))
@@ -163,6 +165,8 @@ test "a rehearsal leaves nobody unserved, if one collector has time for all of i
   })
 }
 
+// Going home.
+
 test "a rehearsing collector goes home when their next lane is late" with scenarios {
   with_rehearsed_shift(240, "A1,1,10,0,0\nA2,1,10,0,0\nA3,300,10,50,0\nA4,1,10,100,0", () => {
     late = "Past your shift: 2 lanes, A3 to A4."
@@ -211,6 +215,8 @@ test "a rehearsing collector finishes a begun lane, even after their shift" with
     expect credit("asha") == "10 10 0 0 10"
   })
 }
+
+// Waiting for a stretch.
 
 test "a rehearsing collector waits, and takes a lane that becomes late" with scenarios {
   with_lane_that_becomes_late(480, () => {
@@ -326,6 +332,8 @@ test "nobody leaves a rehearsal for want of a stretch, while their shift lasts a
     }
   })
 }
+
+// Falling behind the clock.
 
 test "a rehearsing collector who starts after their shift says that they fell behind"
     with scenarios {
