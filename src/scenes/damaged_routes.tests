@@ -2,7 +2,7 @@
 import server/scenarios { CommandResult, run_command }
 import ./helpers {
   Who, credit, damage_saved_route, edit_saved_route, on_duty, open_plan, replace_saved_route,
-  saved_route, with_day, with_households_left, with_plan, work, write_route,
+  saved_route, type_line, with_day, with_households_left, with_plan, work, write_route,
 }
 import ./model { Steps, play }
 
@@ -169,5 +169,37 @@ test "a damaged route matters to an also only if no other has the lane" with sce
     expect result.stdout.lines()[1] == "No: there's no such lane in the routes that could be read."
     expect result.stdout.contains("Next: Second") and result.exit_code == 1
     expect result.stderr.starts_with("rounds: passing over a route: ")
+  })
+}
+
+test "on a real day, each search and each also warns again of every damaged route" with scenarios {
+  with_day(() => {
+    // Chhaya is too far away to help anyone who's at work.
+    edit_saved_route("chhaya", `"x":180`, `"x":9000`)
+    _ = (on_duty("asha"), on_duty("bala"))
+    chhaya = on_duty("chhaya")
+    for name in ["asha", "bala"] { damage_saved_route(name) }
+    for line in ["look", "also 1 First", "look", "also 1 First"] { type_line(chhaya, line) }
+    chhaya.close_input()
+    expect chhaya.wait_for_exit(1s) == 1
+
+    warnings = ["asha", "bala"].map(name => {
+      "rounds: passing over a route: \"day/routes/{name}.json\" is damaged"
+    })
+
+    lines = chhaya.stderr().lines().map(line => "{line}")
+    expect lines[0].starts_with(warnings[0]) and lines[1].starts_with(warnings[1])
+    expect lines
+      == List.filled(4, copy lines[..2]).flat_map(pair => copy pair)
+        + ["rounds: a route couldn't be read during the shift"]
+  })
+}
+
+test "a start and a search read another's file as it is, even if it holds the wrong route"
+    with scenarios {
+  with_day(() => {
+    replace_saved_route("asha", saved_route("bala"))
+    expect work("chhaya", "").starts_with("Took 1 lane, Market, from bala.")
+    expect saved_route("asha").contains("chhaya")
   })
 }

@@ -93,6 +93,28 @@ test "a rehearsal covers an absent collector, a cartful at a time" with scenario
   })
 }
 
+test "a rehearsal covers an absent collector at its usual speed too" with scenarios {
+  with_plan(() => {
+    write_file("plan/crew.csv", "name,cart_kg,x,y\nasha,100,0,0\nbala,100,0,0\nchhaya,100,0,0")
+    write_route("asha", "A1,5,45,0,0\nA2,5,45,50,0\nA3,5,45,100,0")
+    write_route("bala", "B1,5,30,0,0")
+    open_plan(rehearse: 3000)
+    result = run_command("work day bala")
+    expect result.exit_code == 0 and result.stdout == """
+      bala: Serving: B1 (5 households, 30 kg). 1 lane left, cart 0/100 kg.
+      bala: Took 1 lane, A3, from asha.
+      bala: Serving: A3 (5 households, 45 kg). 1 lane left, cart 30/100 kg.
+      bala: Nothing worth taking fits your cart. Empty it, and there's a stretch to take.
+      bala: Emptied the cart.
+      bala: Took 2 lanes, A1 to A2, from asha.
+      bala: Serving: A1 (5 households, 45 kg). 2 lanes left, cart 0/100 kg.
+      bala: Serving: A2 (5 households, 45 kg). 1 lane left, cart 45/100 kg.
+      bala: Nothing is worth taking now.
+
+      """
+  })
+}
+
 test "a rehearsal empties a cart only if that makes room for the next lane" with scenarios {
   with_plan(() => {
     write_route("asha", "A,1,150,0,0\nB,1,60,0,0\nC,1,40,0,0")

@@ -4,11 +4,26 @@ import ../main
 import ./helpers { fell_behind, work }
 
 // A worker as a route file has them, with a 100 kg cart and the default pace.
-fn saved_worker(name: Str, turn: Int, x: Int, load: Int, since: Str) -> Text {
+fn saved_worker(
+  name: Str,
+  turn: Int,
+  x: Int,
+  load: Int,
+  since: Str,
+  shift_end: Str? = none,
+) -> Text {
+  shift = if shift_end is some(end) { ",\"shift_end\":\"2027-01-04T{end}:00Z\"" } else { "" }
   """
     \{"collector":\{"name":"{name}","cart_kg":100,"seconds_per_household":60,
       "metres_per_minute":50,"unload_minutes":15},
-     "turn":{turn},"place":\{"x":{x},"y":0},"load":{load},"since":"2027-01-04T{since}:00Z"}
+     "turn":{turn},"place":\{"x":{x},"y":0},"load":{load},"since":"2027-01-04T{since}:00Z"{shift}}
+    """
+}
+
+fn route_with_no_lanes(name: Str) -> Text {
+  """
+    \{"lanes":[],"stretches":[\{"worker":{saved_worker(name, 0, 0, 0, "07:00")},"first":0,"end":0,
+     "visits":[],"is_serving":false}]}
     """
 }
 
@@ -45,11 +60,7 @@ fn with_saved_day(scene: fn()) {
        "handover":\{"from":"bala","at":"2027-01-04T07:30:00Z","lane_count":2,
         "seconds_saved":86400,"was_owner_absent":true}}]}
     """
-  balas = """
-    \{"lanes":[],"stretches":[\{"worker":{saved_worker("bala", 0, 0, 0, "07:00")},"first":0,"end":0,
-     "visits":[],"is_serving":false}]}
-    """
-  with_saved_routes(ashas, balas, scene)
+  with_saved_routes(ashas, route_with_no_lanes("bala"), scene)
 }
 
 test "a day that's already saved credits lanes taken back as one's own" with scenarios {
@@ -125,12 +136,40 @@ test "a day that's already saved takes more households, at the same finishing ti
   })
 }
 
+test "a saved day credits each also to whoever typed it, on another's lane" with scenarios {
+  ashas = """
+    \{"lanes":[
+      \{"name":"A1","households":10,"kg":10,"place":\{"x":0,"y":0}},
+      \{"name":"A2","households":20,"kg":10,"place":\{"x":50,"y":0}}],
+     "stretches":[
+      \{"worker":{saved_worker("asha", 0, 0, 10, "07:10", shift_end: "07:15")},"first":0,"end":1,
+       "visits":[\{"households":6,"finished":"2027-01-04T07:10:00Z",
+        "revisits":[\{"by_name":"bala","households":3}]}],"is_serving":false},
+      \{"worker":{saved_worker("bala", 1, 50, 10, "07:26")},"first":1,"end":2,
+       "visits":[\{"households":15,"finished":"2027-01-04T07:26:00Z",
+        "revisits":[\{"by_name":"asha","households":1}]}],"is_serving":false,
+       "handover":\{"from":"asha","at":"2027-01-04T07:05:00Z","lane_count":1,
+        "seconds_saved":86700,"was_owner_absent":false,"was_owner_short_of_time":true}}]}
+    """
+  with_saved_routes(ashas, route_with_no_lanes("bala"), () => {
+    expect run_command("record day").stdout == """
+      collector  served  own  for others  nobody home  unserved
+      asha            7    7           0            1         0
+      bala           18    0          18            4         0
+      (all)          25    7          18            5         0
+
+      07:05  bala took 1 lane, A2, from asha, who was short of time.
+
+      """
+  })
+}
+
 test "a rehearsal that's already saved, and long over, says that it fell behind" with scenarios {
   ashas = """
     \{"lanes":[\{"name":"A1","households":10,"kg":10,"place":\{"x":0,"y":0}}],
-     "stretches":[\{"worker":{saved_worker("asha", 0, 0, 0, "07:00")},"first":0,"end":1,
-      "visits":[],"is_serving":false}]}
-    """.replace(`"turn":0`, `"turn":0,"shift_end":"2027-01-04T11:00:00Z"`)
+     "stretches":[\{"worker":{saved_worker("asha", 0, 0, 0, "07:00", shift_end: "11:00")},
+      "first":0,"end":1,"visits":[],"is_serving":false}]}
+    """
   with_saved_routes(ashas, "", () => {
     write_file("day/day.json", `{"opened":"2027-01-04T07:00:00Z","crew":["asha"],"rehearsal":2}`)
     expect run_command("work day asha")
