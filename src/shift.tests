@@ -8,16 +8,42 @@ import ./ward
 
 with Fs, Disk, FileInfo, FileControl = FakeDisk.new(), Process = FakeProcess.new()
 
-// Bala is far from his one lane, and Chhaya, who has none, stands next to it. Asha is absent.
-fn open_day() {
+// The route that a plan would give this collector, who starts at `x`.
+fn planned(
+  name: Str,
+  lanes: [Lane] = [],
+  x: ward.Coordinate = 0,
+  cart_kg: ward.CartSize = 100,
+  shift: Duration? = none,
+) -> Route {
   now = Clock.now()
-  routes: Map<Text, Route> = Map.of_pairs([
-    ("asha", Route.new(collector("asha"), east(0), [lane(9000)], now)),
-    ("bala", Route.new(collector("bala"), east(5000), [lane(0)], now)),
-    ("chhaya", Route.new(collector("chhaya", cart_kg: 10), east(0), [], now)),
-  ])
-  day.create("day", now, routes, none)
+  Route.new(collector(name, cart_kg), east(x), lanes, now, shift.map(length => now + length))
 }
+
+fn open_day(routes: [Route], rehearsal: day.Speed? = none) {
+  by_name = Map.of(routes, given => (copy given.planned_collector().name, copy given))
+  day.create("day", Clock.now(), by_name, rehearsal)
+}
+
+fn on_duty(name: Str) -> Shift { start(day.open("day"), name) }
+
+// Runs `waiter` beside `holder`, who has this route's lock from before either starts until it ends.
+fn while_locked<T>(route_name: Str, waiter: fn() -> T, holder: fn()) -> T {
+  lock = io.open_to_write("day/locks/{route_name}.route")
+  lock.lock()
+  (result, _) = tasks.all(
+    () => waiter(),
+    () => {
+      holder()
+      lock.unlock()
+    },
+  )
+
+  result
+}
+
+// Saves a route as whoever holds its lock would.
+fn save_route(name: Str, changed: Route) { io.save("day/routes/{name}.json", json.encode(changed)) }
 
 fn unfinished_stretches(name: Str) -> Int {
   day.open("day").load_all().values().sum(loaded => {
@@ -26,8 +52,13 @@ fn unfinished_stretches(name: Str) -> Int {
 }
 
 test "a power cut can't give back a lost stretch to someone who has taken another" {
-  open_day()
-  var bala = start(day.open("day"), "bala"), chhaya = start(day.open("day"), "chhaya")
+  // Bala is far from his one lane, and Chhaya, who has none, stands next to it. Asha is absent.
+  open_day([
+    planned("asha", [lane(9000)]),
+    planned("bala", [lane(0)], x: 5000),
+    planned("chhaya", cart_kg: 10),
+  ])
+  var bala = on_duty("bala"), chhaya = on_duty("chhaya")
 
   (leads, _) = chhaya.survey()
   balas = leads.first_where(lead => lead.route_name == "bala") else panic("his lane is on offer")
@@ -50,19 +81,13 @@ test "a power cut can't give back a lost stretch to someone who has taken anothe
 }
 
 // Dev has no lanes. Of the two absent owners, Asha's lane is the further from him.
-fn open_day_for_dev(rehearsal: day.Speed? = none, shift: Duration? = none) -> Shift {
-  now = Clock.now()
-  routes: Map<Text, Route> = Map.of_pairs([
-    ("asha", Route.new(collector("asha"), east(0), [lane(900)], now)),
-    ("bala", Route.new(collector("bala"), east(0), [lane(100)], now)),
-    ("dev", Route.new(collector("dev"), east(0), [], now, shift.map(length => now + length))),
-  ])
-  day.create("day", now, routes, rehearsal)
-  start(day.open("day"), "dev")
+fn two_owners_and_dev(shift: Duration? = none) -> List<Route> {
+  [planned("asha", [lane(900)]), planned("bala", [lane(100)]), planned("dev", shift: shift)]
 }
 
 test "a helper waits two seconds for a lock, and then tries another route" {
-  var dev = open_day_for_dev()
+  open_day(two_owners_and_dev())
+  var dev = on_duty("dev")
   _lock = io.lock("day/locks/bala.route")
   began = Clock.now()
   expect dev.look_for_stretch() == :taken and dev.route_name == "asha"
@@ -70,27 +95,26 @@ test "a helper waits two seconds for a lock, and then tries another route" {
 }
 
 test "a helper who's locked out of every route is told so, and takes nothing" {
-  var dev = open_day_for_dev()
+  open_day(two_owners_and_dev())
+  var dev = on_duty("dev")
   _locks = (io.lock("day/locks/asha.route"), io.lock("day/locks/bala.route"))
   expect dev.look_for_stretch() == :locked_out
   expect unfinished_stretches("dev") == 0
 }
 
 test "a helper keeps waiting for a lock for as long as others are saving the route" {
-  var dev = open_day_for_dev()
-  lock = io.open_to_write("day/locks/bala.route")
-  lock.lock()
-  (outcome, _) = tasks.all(
+  open_day(two_owners_and_dev())
+  var dev = on_duty("dev")
+  outcome = while_locked(
+    "bala",
     () => dev.look_for_stretch(),
     () => {
       var balas = day.open("day").load("bala")
       for load in [1, 10, 100, 10, 1] {
         _ = tasks.sleep(1.5s)
         balas.set_load(0, load)
-        io.save("day/routes/bala.json", json.encode(balas))
+        save_route("bala", balas)
       }
-
-      lock.unlock()
     },
   )
 
@@ -98,61 +122,56 @@ test "a helper keeps waiting for a lock for as long as others are saving the rou
 }
 
 // Asha and Bala are absent. Chhaya and Dev, who have no lanes, stand at the start of Asha's.
-fn open_day_for_rivals(ashas: [ward.Lane], balas: [ward.Lane], chhayas_cart: ward.CartSize) {
-  now = Clock.now()
-  routes: Map<Text, Route> = Map.of_pairs([
-    ("asha", Route.new(collector("asha"), east(0), ashas, now)),
-    ("bala", Route.new(collector("bala"), east(0), balas, now)),
-    ("chhaya", Route.new(collector("chhaya", chhayas_cart), east(0), [], now)),
-    ("dev", Route.new(collector("dev"), east(0), [], now)),
-  ])
-  day.create("day", now, routes, none)
+fn two_owners_and_rivals(ashas: [Lane], balas: [Lane], chhayas_cart: ward.CartSize) -> List<Route> {
+  [
+    planned("asha", ashas),
+    planned("bala", balas),
+    planned("chhaya", cart_kg: chhayas_cart),
+    planned("dev"),
+  ]
 }
 
 // Dev looks for a stretch, and while he waits for its lock, Chhaya takes one from Asha.
 fn look_and_be_beaten(edit dev: Shift) -> Search {
-  chhaya = start(day.open("day"), "chhaya")
-  lock = io.open_to_write("day/locks/asha.route")
-  lock.lock()
-  (outcome, _) = tasks.all(
+  chhaya = on_duty("chhaya")
+  while_locked(
+    "asha",
     () => dev.look_for_stretch(),
     () => {
       _ = tasks.sleep(1s)
       var ashas = chhaya.day.load("asha")
       expect ashas.split(chhaya.stretch().worker, chhaya.day.situation(ashas)) is not none
-      io.save("day/routes/asha.json", json.encode(ashas))
-      lock.unlock()
+      save_route("asha", ashas)
     },
   )
-
-  outcome
 }
 
 test "a helper who's beaten to one absent owner goes to the next" {
-  open_day_for_rivals([lane(0), lane(60)], [lane(500)], 100)
-  var dev = start(day.open("day"), "dev")
+  open_day(two_owners_and_rivals([lane(0), lane(60)], [lane(500)], 100))
+  var dev = on_duty("dev")
   expect look_and_be_beaten(edit dev) == :taken
   expect dev.stretch().handover?.from == "bala"
 }
 
 test "a helper who's beaten to the far end takes what's left, if that's the best there is" {
   // What's left is still the nearest, or else Bala's lane is nearer but stays locked.
-  open_day_for_rivals([lane(60, kg: 80), lane(0, kg: 30)], [lane(each(500, 30))], 30)
-  var dev = start(day.open("day"), "dev")
+  open_day(two_owners_and_rivals([lane(60, kg: 80), lane(0, kg: 30)], [lane(each(500, 30))], 30))
+  var dev = on_duty("dev")
   _lock = io.lock("day/locks/bala.route")
   expect look_and_be_beaten(edit dev) == :taken
   expect dev.route_name == "asha" and (dev.stretch().first, dev.stretch().end) == (0, 1)
 }
 
 test "a helper who's beaten to the one lane that fits is told to empty their cart" {
-  open_day_for_rivals([lane(0, kg: 60), lane(0, kg: 30)], [], 30)
-  var dev = start(day.open("day"), "dev")
+  open_day(two_owners_and_rivals([lane(0, kg: 60), lane(0, kg: 30)], [], 30))
+  var dev = on_duty("dev")
   dev.report(:cart(70))
   expect look_and_be_beaten(edit dev) == :needs_room
 }
 
 test "a helper isn't told that nothing is left when a route can't be read" {
-  var dev = open_day_for_dev()
+  open_day(two_owners_and_dev())
+  var dev = on_duty("dev")
   for name in ["asha", "bala"] { Fs.files["day/routes/{name}.json"] = [] }
   expect dev.look_for_stretch() == :unreadable and dev.has_met_unreadable_route
 }
@@ -161,54 +180,45 @@ test "a helper is told to empty their cart only if there would still be time" {
   // Bala's lane would take Dev 700 seconds, after 600 to unload.
   (shift, outcome) =
     each((1300s, Search.needs_room), (1299s, Search.needs_time), (0s, Search.needs_time))
-  var dev = open_day_for_dev(shift: shift)
+  open_day(two_owners_and_dev(shift: shift))
+  var dev = on_duty("dev")
   dev.report(:cart(100))
   expect dev.look_for_stretch() == outcome
 }
 
 test "a short shift isn't blamed while some route can't be read" {
-  var dev = open_day_for_dev(shift: 5m)
+  open_day(two_owners_and_dev(shift: 5m))
+  var dev = on_duty("dev")
   Fs.files["day/routes/{each("asha", "bala")}.json"] = []
   expect dev.look_for_stretch() == :unreadable
 }
 
 test "a helper takes nothing if their shift runs short while they wait for the lock" {
-  var dev = open_day_for_dev(shift: 700s)
-  lock = io.open_to_write("day/locks/bala.route")
-  lock.lock()
-  (outcome, _) = tasks.all(
-    () => dev.look_for_stretch(),
-    () => {
-      _ = tasks.sleep(1.5s)
-      lock.unlock()
-    },
-  )
+  open_day(two_owners_and_dev(shift: 700s))
+  var dev = on_duty("dev")
+  outcome = while_locked("bala", () => dev.look_for_stretch(), () => { _ = tasks.sleep(1.5s) })
 
   expect outcome == :needs_time and unfinished_stretches("dev") == 0
 }
 
 test "a rehearsal's clock runs faster from when the day was opened" {
   opened = Clock.now()
-  dev = open_day_for_dev(rehearsal: 60)
+  open_day(two_owners_and_dev(), rehearsal: 60)
+  dev = on_duty("dev")
   _ = tasks.sleep(dev.day.real_time(2h))
   expect 2m <= Clock.now() - opened < 2m + 1s
   expect 2h <= dev.day.now() - opened < 2h + 1m
 }
 
 test "a collector hears once of each stretch that's taken from them, and of no other" {
-  now = Clock.now()
-  lanes = List.filled_by(8, _ => lane(0))
-  var routes: Map<Text, Route> =
-    Map.of_pairs([("asha", Route.new(collector("asha"), east(0), lanes, now))])
-  for name in ["bala", "chhaya"] { routes[name] = Route.new(collector(name), east(0), [], now) }
-  day.create("day", now, routes, none)
-  var asha = start(day.open("day"), "asha")
+  open_day([planned("asha", List.filled(8, lane(0))), planned("bala"), planned("chhaya")])
+  var asha = on_duty("asha")
 
   // Bala takes half, and goes off duty, so that Chhaya takes his lanes and not Asha's.
-  var bala = start(day.open("day"), "bala")
+  var bala = on_duty("bala")
   expect bala.look_for_stretch() == :taken
   _ = take bala
-  var chhaya = start(day.open("day"), "chhaya")
+  var chhaya = on_duty("chhaya")
   expect chhaya.look_for_stretch() == :taken and chhaya.stretch().handover?.from == "bala"
 
   asha.refresh()
@@ -216,15 +226,16 @@ test "a collector hears once of each stretch that's taken from them, and of no o
   expect asha.take_losses().is_empty()
 
   // A new process doesn't bring up old news.
-  var bala_again = start(day.open("day"), "bala")
+  var bala_again = on_duty("bala")
   expect bala_again.take_losses().is_empty()
   expect bala_again.look_for_stretch() == :taken and bala_again.take_losses().is_empty()
 }
 
 test "a rehearsal that's left running credits nothing to a real day of the same name" {
-  var dev = open_day_for_dev(rehearsal: 60)
+  open_day(two_owners_and_dev(), rehearsal: 60)
+  var dev = on_duty("dev")
   io.remove_tree("day")
-  _ = open_day_for_dev()
+  open_day(two_owners_and_dev())
   fresh = day.open("day").load_all()
 
   is_stopped = {
@@ -241,19 +252,13 @@ test "a rehearsal that's left running credits nothing to a real day of the same 
 }
 
 test "a revisit waits for its route's lock for as long as it takes" {
-  var dev = open_day_for_dev(), bala = start(day.open("day"), "bala")
+  open_day(two_owners_and_dev())
+  var dev = on_duty("dev"), bala = on_duty("bala")
   bala.report(:begin)
   bala.report(:done(2))
-  lock = io.open_to_write("day/locks/bala.route")
-  lock.lock()
   began = Clock.now()
-  ((_, served), _) = tasks.all(
-    () => dev.revisit("Lane 100", 3),
-    () => {
-      _ = tasks.sleep(1h)
-      lock.unlock()
-    },
-  )
+  (_, served) =
+    while_locked("bala", () => dev.revisit("Lane 100", 3), () => { _ = tasks.sleep(1h) })
 
   expect served == 5 and Clock.now() - began >= 1h
 }
