@@ -1,0 +1,66 @@
+// What `also` does: it adds a `Revisit` to a finished lane, on whichever route has that lane.
+part of shift
+
+// Reports more households of a finished lane, on any route, and returns the lane and its new count.
+// Fails with a `route.Refusal` if there's no such lane, or the report doesn't suit it.
+pub fn Shift.revisit(edit self, lane_name: Str, households: MoreHouseholds) -> (Lane, Int) {
+  spec made = Revisit { by_name: old @name, households }
+
+  // What's saved is just what this collector reported, in their name, against the lane they named.
+  claim before Day.save(_, route_name, now, _) {
+    last Day.load(_, route_name) returned was
+      and last Route.find_lane(was, lane_name) returned some(lane)
+      and route.has_revisited(was, now, lane, made)
+  }
+
+  // The count that they're told has been saved.
+  claim if succeeds {
+    last Day.save(_, _, now, _) returned _
+      and last Route.find_lane(_, lane_name) returned some(lane)
+      and now.lanes.get(lane) == result.0
+      and route.has_count(now, lane, result.1)
+  }
+
+  // It saves once at most, and doesn't hide a save that failed.
+  claim before Day.save(_, _, _, _) { Day.save never called }
+  claim if succeeds { Day.save never failed }
+  claim if fails Refusal { Day.save never called }
+
+  route_name = @find_route_of(lane_name)
+  var lane: Size = 0, served = 0
+  saved = @day.change(route_name, forever, (edit locked) => {
+    lane = locked.find_lane(lane_name) else fail Refusal.no_such_lane
+    served = locked.revisit(lane, Revisit { by_name: @name, households })
+  })
+
+  (saved.lanes[lane], served)
+}
+
+// This needs no lock, since a lane never leaves its route. No two lanes of a day share a spelling,
+// so a route that can't be read matters only if no other has the lane.
+fn Shift.find_route_of(edit self, lane_name: Str) -> Text {
+  var failures = List<Text>(), spelled_otherwise: Text? = none
+  for name in [@route_name] + @day.crew().filter(other => other != @route_name) {
+    loaded = {
+      found = @day.load(name)
+      check_holder(found, 0, name)
+      found
+    } catch e {
+      failures.push("{e}")
+      continue
+    }
+
+    lane = loaded.find_lane(lane_name) else continue
+    if loaded.lanes[lane].is_spelled(lane_name) { return name }
+    if spelled_otherwise is none { spelled_otherwise = name }
+  }
+
+  if spelled_otherwise is some(route_name) { return route_name }
+  if failures.is_empty() { fail Refusal.no_such_lane }
+  for failure in failures {
+    Log.line("rounds: passing over a route: {system.unquoted_line(failure)}")
+  }
+
+  @has_met_unreadable_route = true
+  fail Refusal.lane_unreadable
+}
