@@ -11,9 +11,7 @@ import ./wording
 // A process that loses more of the day than this gives a misleading picture of it.
 const max_lost_time = 10m
 
-fn name_of(mine: Shift) -> Str { mine.stretch().worker.collector.name }
-
-fn say(mine: Shift, line: Str) { io.write_stdout("{name_of(mine)}: {line}\n") }
+fn say(mine: Shift, line: Str) { io.write_stdout("{mine.name}: {line}\n") }
 
 fn sleep(real_time: Duration) {
   if tasks.sleep(real_time) is not :woke { fail error.other("the rehearsal was interrupted") }
@@ -34,14 +32,14 @@ fn unload(edit mine: Shift, edit due: Moment) {
 // Late lanes are unbegun, and at the far end. So the next is late just if all that are left are.
 fn is_next_lane_late(mine: Shift) -> Bool {
   stretch = mine.stretch()
-  late = route.late_lanes(mine.route.lanes, stretch, mine.day.now())
+  late = route.late_lanes(mine.holding.route.lanes, stretch, mine.day.now())
   stretch.has_work() and late.size == stretch.end - stretch.first_unfinished()
 }
 
 // Takes the next step in the collector's stretch, and returns false if none is left.
 fn advance(edit mine: Shift, edit due: Moment) -> Bool {
   worker = copy mine.stretch().worker
-  lane = copy mine.route.next_lane(mine.stretch()) else return false
+  lane = copy mine.holding.route.next_lane(mine.stretch()) else return false
   if mine.stretch().is_serving {
     spend(mine, edit due, worker.collector.seconds_to_serve(lane))
     mine.report(:done(none))
@@ -51,7 +49,7 @@ fn advance(edit mine: Shift, edit due: Moment) -> Bool {
     spend(mine, edit due, worker.collector.seconds_to_walk(worker.place, lane.place))
     if is_next_lane_late(mine) { return true }                      // They fell behind on the way.
     mine.report(:begin) catch Refusal.nothing_left { return true }  // It was taken during the walk.
-    say(mine, wording.position(mine.route, mine.stretch(), mine.day.now()))
+    say(mine, wording.position(mine.holding.route, mine.stretch(), mine.day.now()))
   }
 
   true
@@ -118,7 +116,7 @@ fn work(edit mine: Shift, edit due: Moment) {
     if advance(edit mine, edit due) { continue }
 
     outcome = wait_for_stretch(edit mine, edit due)
-    say(mine, wording.search(outcome, mine.route, mine.stretch()))
+    say(mine, wording.search(outcome, mine.holding.route, mine.stretch()))
     match outcome {
       :taken | :locked_out => {}
       :needs_room => unload(edit mine, edit due)
@@ -129,7 +127,7 @@ fn work(edit mine: Shift, edit due: Moment) {
 
 fn warn_if_behind(mine: Shift, due: Moment) {
   if mine.day.now() - due > max_lost_time {
-    io.print_error("rounds: {wording.fell_behind(name_of(mine))}")
+    io.print_error("rounds: {wording.fell_behind(mine.name)}")
   }
 }
 

@@ -19,29 +19,29 @@ spec fn records(report: Report, was: Route, now: Route, index: Int) -> Bool {
 pub fn Shift.report(edit self, report: Report) {
   // What's saved is just what this collector reported, and goes to a stretch of their own.
   claim before Day.save(_, route_name, now, _) {
-    route_name == old @route_name
+    route_name == old @holding.route_name
       and last Day.load(_, route_name) returned was
-      and is_held_by(was, old @index, old @name)
-      and records(report, was, now, old @index)
+      and is_held_by(was, old @holding.index, old @name)
+      and records(report, was, now, old @holding.index)
   }
 
   // A lane is begun or finished at the time on the day's clock.
   claim before Day.save(_, _, now, _) {
     report is :cart(_) | :stay(_)
-      or (last Day.now returned at and now.stretches.get(old @index)?.worker.since == at)
+      or (last Day.now returned at and now.stretches.get(old @holding.index)?.worker.since == at)
   }
 
   // A shift's new end is counted from that time too.
   claim before Day.save(_, _, now, _) {
     if report is :stay(minutes) {
       last Day.now returned at
-        and now.stretches.get(old @index)?.worker.shift_end == at + minutes * 1m
+        and now.stretches.get(old @holding.index)?.worker.shift_end == at + minutes * 1m
     }
   }
 
   // A report that's accepted has been recorded.
   claim if succeeds {
-    last Day.load returned was and records(report, was, @route, @index)
+    last Day.load returned was and records(report, was, @holding.route, @holding.index)
   }
 
   // It saves once at most, and doesn't hide a save that failed.
@@ -49,13 +49,13 @@ pub fn Shift.report(edit self, report: Report) {
   claim if succeeds { Day.save never failed }
   claim if fails route.Refusal { Day.save never called }
 
-  @route = @day.change(@route_name, forever, (edit locked) => {
-    check_holder(locked, @index, @name)
+  @holding.route = @day.change(@holding.route_name, forever, (edit locked) => {
+    check_holder(locked, @holding.index, @name)
     match report {
-      :begin => locked.begin(@index, @day.now())
-      :done(served) => locked.finish(@index, served, @day.now())
-      :cart(load) => locked.set_load(@index, load)
-      :stay(minutes) => locked.set_shift_end(@index, @day.now() + minutes * 1m)
+      :begin => locked.begin(@holding.index, @day.now())
+      :done(served) => locked.finish(@holding.index, served, @day.now())
+      :cart(load) => locked.set_load(@holding.index, load)
+      :stay(minutes) => locked.set_shift_end(@holding.index, @day.now() + minutes * 1m)
     }
   })
 }

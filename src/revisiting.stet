@@ -40,7 +40,7 @@ pub fn Shift.revisit(edit self, lane_name: Str, households: MoreHouseholds) -> (
 // so a route that can't be read matters only if no other has the lane.
 fn Shift.find_route_of(edit self, lane_name: Str) -> Text {
   var failures = List<Text>(), spelled_otherwise: Text? = none
-  for name in [@route_name] + @day.crew().filter(other => other != @route_name) {
+  for name in [@holding.route_name] + @day.crew().filter(other => other != @holding.route_name) {
     loaded = {
       found = @day.load(name)
       check_holder(found, 0, name)

@@ -141,17 +141,14 @@ fn Shift.settle(edit self, chosen: Lead, runner_up: Lead?) -> Settlement {
 
   // From then on, the process follows the new stretch, and the route's earlier splits aren't news.
   claim if succeeds and result is :taken {
-    Day.save(name: @route_name, changed: @route) returned _
-      and @index == @route.stretches.size - 1
-      and @stretches_seen == @route.stretches.size
+    Day.save(name: @holding.route_name, changed: @holding.route) returned _
+      and @holding.index == @holding.route.stretches.size - 1
+      and @stretches_seen == @holding.route.stretches.size
   }
 
   // Otherwise nothing has changed, unless a file failed, which ends the process.
   claim if fails StillLocked or (succeeds and result is not :taken) {
-    Day.save never called
-      and @route_name == old @route_name
-      and @index == old @index
-      and @route == old @route
+    Day.save never called and @holding == old @holding
   }
 
   // A helper is turned away only if the route stays locked, or has nothing for them.
@@ -181,7 +178,8 @@ fn Shift.settle(edit self, chosen: Lead, runner_up: Lead?) -> Settlement {
 
   if settlement is not :taken { return settlement }
 
-  (@route_name, @index, @route) = (chosen.route_name, settled.stretches.size - 1, settled)
-  @stretches_seen = @route.stretches.size
+  @stretches_seen = settled.stretches.size
+  index = settled.stretches.size - 1
+  @holding = Holding { route_name: chosen.route_name, index, route: settled }
   :taken
 }

@@ -36,14 +36,14 @@ fn parse(line: [u8]) -> Request? {
 fn say(line: Str) { io.write_stdout("{line}\n") }
 
 fn tell_position(mine: Shift) {
-  say(wording.position(mine.route, mine.stretch(), mine.day.now()))
+  say(wording.position(mine.holding.route, mine.stretch(), mine.day.now()))
 }
 
 // Returns true if there was anything to tell.
 fn tell_losses(edit mine: Shift) -> Bool {
   mine.refresh()
   losses = mine.take_losses()
-  for taken in losses { say(wording.loss(mine.route, taken)) }
+  for taken in losses { say(wording.loss(mine.holding.route, taken)) }
   not losses.is_empty()
 }
 
@@ -53,7 +53,7 @@ fn guide(edit mine: Shift) {
   _ = tell_losses(edit mine)
   if not mine.stretch().has_work() {
     outcome = mine.look_for_stretch()
-    say(wording.search(outcome, mine.route, mine.stretch()))
+    say(wording.search(outcome, mine.holding.route, mine.stretch()))
   }
 
   tell_position(mine)
@@ -142,7 +142,7 @@ pub fn run(edit mine: Shift) {
     invariant day.Day.save never failed
 
     (has_changed, input) =
-      tasks.race(() => wait_for_change(edit watch, mine.route_name), () => Stdin.read(4096))
+      tasks.race(() => wait_for_change(edit watch, mine.holding.route_name), () => Stdin.read(4096))
     if has_changed and tell_losses(edit mine) { tell_position(mine) }
 
     var typed = List<u8>()

@@ -10,36 +10,35 @@ import ./route { Offer, Refusal, Revisit, Route, Situation, Stretch, Worker }
 import ./turns
 import ./ward { Households, Kilograms, Lane, MoreHouseholds, ShiftMinutes }
 
-// A collector on duty. Their present stretch is number `index` of the route of `route_name`.
+// Stretch `index` of the route of `route_name`, as that was last read. A helper may have moved the
+// boundary since.
+pub data Holding { route_name: Text, index: Size, route: Route } where index < route.stretches.size
+
+fn Holding.stretch(self) -> read Stretch { @route.stretches[@index] }
+
+// A collector on duty.
 pub type Shift {
   pub readonly day: Day,
-  name: Text,
+  pub readonly name: Text,
   _duty: Duty,
-  pub readonly route_name: Text,
-  index: Size,
-  pub readonly route: Route,  // As last read. A helper may have moved the boundary since.
-  stretches_seen: Size = 0,   // How many of its stretches `take_losses` has been through.
+  pub readonly holding: Holding,  // Their present stretch.
+  stretches_seen: Size = 0,  // How many of its route's stretches `take_losses` has been through.
   pub readonly has_met_unreadable_route: Bool = false,
   warned_of: Set<Text> = Set(),  // The routes that a search couldn't read.
 }
-  claim is_held_by(@route, @index, @name)
+  claim is_held_by(@holding.route, @holding.index, @name)
 
   // A process never leaves a stretch that still has work.
   claim every method {
     @name == old @name
       and if (old self).stretch().has_work() {
-        @route_name == old @route_name and @index == old @index
+        @holding.route_name == old @holding.route_name and @holding.index == old @holding.index
       }
   }
 
 spec fn is_held_by(current: Route, index: Int, name: Str) -> Bool {
   current.stretches.get(index) is some(stretch) and stretch.worker.collector.name == name
 }
-
-// Stretch `index` of the route of `route_name`.
-type Holding { route_name: Text, index: Size, route: Route } where index < route.stretches.size
-
-fn Holding.worker(self) -> read Worker { @route.stretches[@index].worker }
 
 // Stretches are never removed or renumbered, so this fails only if someone has replaced the file.
 fn check_holder(loaded: Route, index: Size, name: Str) {
@@ -48,21 +47,22 @@ fn check_holder(loaded: Route, index: Size, name: Str) {
   }
 }
 
-pub fn Shift.stretch(self) -> read Stretch { @route.stretches[@index] }
+pub fn Shift.stretch(self) -> read Stretch { @holding.stretch() }
 
 pub fn Shift.refresh(edit self) {
-  loaded = @day.load(@route_name)
-  check_holder(loaded, @index, @name)
-  @route = loaded
+  loaded = @day.load(@holding.route_name)
+  check_holder(loaded, @holding.index, @name)
+  @holding.route = loaded
 }
 
 // The stretches that helpers have taken from this collector since the last call.
 pub fn Shift.take_losses(edit self) -> List<Stretch> {
+  stretches = @holding.route.stretches
   var losses = List<Stretch>()
-  for index in @stretches_seen..@route.stretches.size {
-    if @route.stretches[index].handover?.from == @name { losses.push(@route.stretches[index]) }
+  for index in @stretches_seen..stretches.size {
+    if stretches[index].handover?.from == @name { losses.push(stretches[index]) }
   }
 
-  @stretches_seen = @route.stretches.size
+  @stretches_seen = stretches.size
   losses
 }

@@ -90,7 +90,7 @@ test "a helper waits two seconds for a lock, and then tries another route" {
   var dev = on_duty("dev")
   _lock = io.lock("day/locks/bala.route")
   began = Clock.now()
-  expect dev.look_for_stretch() == :taken and dev.route_name == "asha"
+  expect dev.look_for_stretch() == :taken and dev.holding.route_name == "asha"
   expect 2s <= Clock.now() - began < 3s
 }
 
@@ -118,7 +118,7 @@ test "a helper keeps waiting for a lock for as long as others are saving the rou
     },
   )
 
-  expect outcome == :taken and dev.route_name == "bala"
+  expect outcome == :taken and dev.holding.route_name == "bala"
 }
 
 // Asha and Bala are absent. Chhaya and Dev, who have no lanes, stand at the start of Asha's.
@@ -159,7 +159,7 @@ test "a helper who's beaten to the far end takes what's left, if that's the best
   var dev = on_duty("dev")
   _lock = io.lock("day/locks/bala.route")
   expect look_and_be_beaten(edit dev) == :taken
-  expect dev.route_name == "asha" and (dev.stretch().first, dev.stretch().end) == (0, 1)
+  expect dev.holding.route_name == "asha" and (dev.stretch().first, dev.stretch().end) == (0, 1)
 }
 
 test "a helper who's beaten to the one lane that fits is told to empty their cart" {

@@ -2,7 +2,7 @@
 part of shift
 
 spec fn turn_of(held: Holding?) -> Int {
-  if held is some(found) { found.worker().turn } else { -1 }
+  if held is some(found) { found.stretch().worker.turn } else { -1 }
 }
 
 spec fn is_latest_in(loaded: Route, held: Holding?, name: Str) -> Bool {

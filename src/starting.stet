@@ -16,9 +16,9 @@ pub fn start(take today: Day, name: Str) -> Shift {
   }
 
   duty = today.report_for_duty(name)
-  Holding { route_name, index, route: loaded } = find_present_stretch(today, name)
-  stretches_seen = loaded.stretches.size
-  Shift { day: today, name, _duty: duty, route_name, index, route: loaded, stretches_seen }
+  holding = find_present_stretch(today, name)
+  stretches_seen = holding.route.stretches.size
+  Shift { day: today, name, _duty: duty, holding, stretches_seen }
 }
 
 // The stretch where this collector has work, or else their latest. Only the holder of their duty
@@ -27,11 +27,11 @@ fn find_present_stretch(today: Day, name: Str) -> Holding {
   claim if succeeds { is_held_by(result.route, result.index, name) }
 
   // No failure keeps them from work that's in a route that can be read.
-  claim (succeeds and result.route.stretches[result.index].has_work())
+  claim (succeeds and result.stretch().has_work())
     or ((every member in today.crew() { Day.load(name: member) called }) and has_seen_no_work(name))
 
   // It's a finished stretch only if every route was read, and none has a later one.
-  claim if succeeds and not result.route.stretches[result.index].has_work() {
+  claim if succeeds and not result.stretch().has_work() {
     (every member in today.crew() { Day.load(name: member) returned _ })
       and every Day.load returned loaded { is_latest_in(loaded, result, name) }
   }
@@ -70,7 +70,7 @@ fn find_present_stretch(today: Day, name: Str) -> Holding {
 
       if stretch.worker.collector.name != name { continue }
       if stretch.has_work() { return Holding { route_name, index, route: loaded } }
-      if latest is some(rival) and rival.worker().turn >= stretch.worker.turn { continue }
+      if latest is some(rival) and rival.stretch().worker.turn >= stretch.worker.turn { continue }
       latest = Holding { route_name, index, route: loaded }
     }
   }
