@@ -39,14 +39,10 @@ pub fn Shift.revisit(edit self, lane_name: Str, households: MoreHouseholds) -> (
 // This needs no lock, since a lane never leaves its route. No two lanes of a day share a spelling,
 // so a route that can't be read matters only if no other has the lane.
 fn Shift.find_route_of(edit self, lane_name: Str) -> Text {
-  var failures = List<Text>(), spelled_otherwise: Text? = none
+  var passed_over = List<Unreadable>(), spelled_otherwise: Text? = none
   for name in [@holding.route_name] + @day.crew().filter(other => other != @holding.route_name) {
-    loaded = {
-      found = @day.load(name)
-      check_holder(found, 0, name)
-      found
-    } catch e {
-      failures.push("{e}")
+    loaded = read_route(@day, name, :revisiting, @name) catch unreadable {
+      passed_over.push(unreadable)
       continue
     }
 
@@ -56,11 +52,7 @@ fn Shift.find_route_of(edit self, lane_name: Str) -> Text {
   }
 
   if spelled_otherwise is some(route_name) { return route_name }
-  if failures.is_empty() { fail Refusal.no_such_lane }
-  for failure in failures {
-    Log.line("rounds: passing over a route: {system.unquoted_line(failure)}")
-  }
-
-  @has_met_unreadable_route = true
+  if passed_over.is_empty() { fail Refusal.no_such_lane }
+  for unreadable in passed_over { unreadable.warn(@day, edit @warned_of) }
   fail Refusal.lane_unreadable
 }

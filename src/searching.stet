@@ -83,13 +83,8 @@ fn Shift.survey(edit self) -> (List<Lead>, Search) {
       is_ruled_out(name, helper) or leads.any(lead => lead.route_name == name)
     }
 
-    loaded = @day.load(route_name) catch e {
-      // A rehearsing collector searches again and again as they wait, so they're warned only once.
-      if @warned_of.add(route_name) or not @day.is_rehearsal() {
-        Log.line("rounds: passing over a route: {e}")
-      }
-
-      @has_met_unreadable_route = true
+    loaded = read_route(@day, route_name, :searching, @name) catch unreadable {
+      unreadable.warn(@day, edit @warned_of)
       otherwise = first_of(otherwise, :unreadable)
       continue
     }

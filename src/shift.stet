@@ -1,9 +1,8 @@
 // What one collector's process does to the day's files. This file has the process's state, and each
 // of its four jobs is a part.
-part starting, start_rules, reporting, revisiting, searching, search_rules
+part starting, start_rules, reporting, revisiting, searching, search_rules, reading
 
 import error
-import system
 import ./choice { Lead }
 import ./day { Day, Duty, StillLocked }
 import ./route { Offer, Refusal, Revisit, Route, Situation, Stretch, Worker }
@@ -23,8 +22,7 @@ pub type Shift {
   _duty: Duty,
   pub readonly holding: Holding,  // Their present stretch.
   stretches_seen: Size = 0,  // How many of its route's stretches `take_losses` has been through.
-  pub readonly has_met_unreadable_route: Bool = false,
-  warned_of: Set<Text> = Set(),  // The routes that a search couldn't read.
+  warned_of: Set<Text> = Set(),  // The unreadable routes that they've been warned of.
 }
   claim is_held_by(@holding.route, @holding.index, @name)
 

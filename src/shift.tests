@@ -173,7 +173,7 @@ test "a helper isn't told that nothing is left when a route can't be read" {
   open_day(two_owners_and_dev())
   var dev = on_duty("dev")
   for name in ["asha", "bala"] { Fs.files["day/routes/{name}.json"] = [] }
-  expect dev.look_for_stretch() == :unreadable and dev.has_met_unreadable_route
+  expect dev.look_for_stretch() == :unreadable and dev.has_warned_of_a_route()
 }
 
 test "a helper is told to empty their cart only if there would still be time" {

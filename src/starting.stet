@@ -36,7 +36,7 @@ fn find_present_stretch(today: Day, name: Str) -> Holding {
       and every Day.load returned loaded { is_latest_in(loaded, result, name) }
   }
 
-  var latest: Holding? = none, failure: error.Error? = none
+  var latest: Holding? = none, failure: Unreadable? = none
   own_first = ["{name}"] + today.crew().filter(other => other != name)
   prove every member in today.crew() { own_first.has(member) }
   for done, route_name in own_first {
@@ -50,12 +50,8 @@ fn find_present_stretch(today: Day, name: Str) -> Holding {
       failure is not none or is_latest_in(earlier, latest, name)
     }
 
-    loaded = {
-      found = today.load(route_name)
-      if route_name == name { check_holder(found, 0, name) }
-      found
-    } catch e {
-      if failure is none { failure = error.other("{e}") }
+    loaded = read_route(today, route_name, :starting, name) catch unreadable {
+      if failure is none { failure = unreadable }
       continue
     }
 
@@ -76,6 +72,6 @@ fn find_present_stretch(today: Day, name: Str) -> Holding {
   }
 
   // They may have work in a route that couldn't be read, and a search would then give them more.
-  if failure is some(first) { fail first }
+  if failure is some(first) { fail error.other(first.reason) }
   latest else panic("a collector's own route has a stretch of theirs")
 }
