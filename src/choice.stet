@@ -1,23 +1,33 @@
 // Which route a helper goes to next, among those that had a stretch for them when last read.
-import ./route { Offer }
+import ./route { Offer, Rank }
 
-// `position` is the route's in the crew.
-pub data Lead { route_name: Text, position: Size, offer: Offer, was_passed_over: Bool = false }
+// A route, and what it offered when it was last read.
+pub data Lead { route_name: Text, row_in_crew: Size, offer: Offer, was_passed_over: Bool = false }
 
-// Lower is better.
-pub fn Lead.rank(self) -> ((Bool, Int), Int) { (@offer.rank(), @position) }
+// Lower is better. A tie between offers goes to the route that comes first in the crew.
+pub fn Lead.rank(self) -> (Rank, Size) { (@offer.rank(), @row_in_crew) }
 
-// Whether to take what this route offers under its lock, or go on to the next best lead. Offers
-// change all the time, so a route is passed over a second time only if it has stopped being urgent.
+// Whether to take the `fresh` offer that this route has under its lock, or go on to the next best.
 pub fn Lead.accepts(self, fresh: Offer, runner_up: Lead?) -> Bool {
   rival = runner_up else return true
-  Lead { ..self, offer: fresh }.rank() <= rival.rank()
-    or (@was_passed_over and (fresh.is_urgent() or not @offer.is_urgent()))
+  has_fallen_behind = Lead { ..self, offer: fresh }.rank() > rival.rank()
+  not (has_fallen_behind and @may_be_passed_over(fresh))
 }
 
-// The most times that a search may yet read this route.
-pub spec fn tries_left(lead: Lead) -> Int {
-  if not lead.was_passed_over { 3 } else if lead.offer.is_urgent() { 2 } else { 1 }
+// Offers change all the time, so a helper who always went on to a better one might never settle.
+// A route is passed over a second time only if it has stopped being urgent.
+fn Lead.may_be_passed_over(self, fresh: Offer) -> Bool {
+  not @was_passed_over or (@offer.is_urgent() and not fresh.is_urgent())
+}
+
+// The most times that a search may yet read this route under its lock: once each time that it's
+// passed over, and once more to take its offer or rule it out.
+pub spec fn reads_left(lead: Lead) -> Int {
+  first_pass = if lead.was_passed_over { 0 } else { 1 }
+
+  // An offer that isn't urgent now may be by its first pass, and can then stop being so.
+  second_pass = if lead.offer.is_urgent() or not lead.was_passed_over { 1 } else { 0 }
+  first_pass + second_pass + 1
 }
 
 // Whatever has changed, a helper never takes from an owner who's at work and in time, while they

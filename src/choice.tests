@@ -15,7 +15,9 @@ fn ordinary(seconds_saved: Int) -> Offer {
   Offer { ..urgent(0), is_owner_absent: false, seconds_saved }
 }
 
-fn lead(position: Size, offer: Offer) -> Lead { Lead { route_name: "{position}", position, offer } }
+fn lead(row_in_crew: Size, offer: Offer) -> Lead {
+  Lead { route_name: "{row_in_crew}", row_in_crew, offer }
+}
 
 test "an offer that has changed is taken just if it's still the best, and a tie goes by the crew" {
   chosen = lead(1, urgent(10))

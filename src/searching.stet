@@ -27,8 +27,8 @@ pub fn Shift.look_for_stretch(edit self) -> Search {
   claim before Day.save(_, _, _, _) { Day.save never called }
   claim if succeeds { Day.save never failed }
 
-  // However the clock and the rest of the crew move meanwhile, its work is a few reads of each
-  // route.
+  // However the clock and the rest of the crew move meanwhile, it reads each route once in the
+  // survey, and three more times at most (`choice.reads_left`).
   claim Day.load.calls.size <= 4 * (old self).day.crew().size
 
   // It gives up only once every route has been ruled out.
@@ -41,7 +41,7 @@ pub fn Shift.look_for_stretch(edit self) -> Search {
   var (leads, otherwise) = @survey()
   while leads.find_min_by(lead => lead.rank()) is some(best) {
     invariant Day.save never called and not @stretch().has_work()
-    invariant Day.load.calls.size + leads.sum(lead => choice.tries_left(lead))
+    invariant Day.load.calls.size + leads.sum(lead => choice.reads_left(lead))
       <= 4 * (old self).day.crew().size
 
     invariant every name in (old self).day.crew() {
@@ -77,9 +77,9 @@ pub fn Shift.look_for_stretch(edit self) -> Search {
 fn Shift.survey(edit self) -> (List<Lead>, Search) {
   helper = @stretch().worker
   var leads = List<Lead>(), otherwise = Search.nothing
-  for position, route_name in @day.crew() {
+  for row_in_crew, route_name in @day.crew() {
     // Each route so far is a lead, unless it has been ruled out.
-    invariant every name in @day.crew()[..position] {
+    invariant every name in @day.crew()[..row_in_crew] {
       is_ruled_out(name, helper) or leads.any(lead => lead.route_name == name)
     }
 
@@ -91,7 +91,7 @@ fn Shift.survey(edit self) -> (List<Lead>, Search) {
 
     situation = @day.situation(loaded)
     if loaded.best_offer(helper, situation) is some(offer) {
-      leads.push(Lead { route_name, position, offer })
+      leads.push(Lead { route_name, row_in_crew, offer })
     } else {
       otherwise = first_of(otherwise, why_no_offer(loaded, helper, situation))
     }

@@ -26,9 +26,21 @@ pub data Offer {
 // Nobody else is going to serve these lanes today, or not all of them.
 pub fn Offer.is_urgent(self) -> Bool { @is_owner_absent or @is_owner_short_of_time }
 
-// Lower is better.
-pub fn Offer.rank(self) -> (Bool, Int) {
-  if @is_urgent() { (false, @metres_away) } else { (true, -@seconds_saved) }
+// Offers are compared by priority, and then by cost. Lower is better in both.
+pub data Rank { priority: Int, cost: Int }
+
+pub Rank is Ordered
+
+const urgent_priority = 1
+const ordinary_priority = 2
+
+// The nearest of the urgent offers is best, and after those the one that saves most time.
+pub fn Offer.rank(self) -> Rank {
+  if @is_urgent() {
+    Rank { priority: urgent_priority, cost: @metres_away }
+  } else {
+    Rank { priority: ordinary_priority, cost: -@seconds_saved }
+  }
 }
 
 // Whether work that takes `seconds` from `start` is done by the end of the shift. Estimates are in
