@@ -12,6 +12,5 @@ spec fn is_ruled_out(name: Str, helper: Worker) -> Bool {
 
 // `Shift.settle` claims that such a route is ruled out too.
 spec fn was_turned_away(name: Str) -> Bool {
-  (any Shift.settle(_, chosen, _) returned :lacks(_) { chosen.route_name == name })
-    or (any Shift.settle(_, chosen, _) failed StillLocked(_) { chosen.route_name == name })
+  any Shift.settle(_, chosen, _) returned :lacks(_) { chosen.route_name == name }
 }

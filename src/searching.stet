@@ -52,19 +52,9 @@ pub fn Shift.look_for_stretch(edit self) -> Search {
 
     chosen = leads.remove(best)
     runner_up = leads.min_by(lead => lead.rank())
-    stamp = @day.stamp(chosen.route_name)
-    settlement = @settle(chosen, runner_up) catch StillLocked(_) {
-      // If the route has been saved meanwhile, the lock isn't stuck. There's a queue for it.
-      if @day.stamp(chosen.route_name) != stamp {
-        leads.push(chosen)
-        continue
-      }
-
-      Settlement.lacks(:locked_out)
-    }
-
-    match settlement {
+    match @settle(chosen, runner_up) {
       :taken => return :taken
+      :queued => leads.push(chosen)
       :passed_over(offer) => leads.push(Lead { ..chosen, offer, was_passed_over: true })
       :lacks(reason) => otherwise = first_of(otherwise, reason)
     }
@@ -109,7 +99,12 @@ fn why_no_offer(current: Route, helper: Worker, situation: Situation) -> Search 
   if current.best_offer(unhindered, situation) is none { :nothing } else { :needs_time }
 }
 
-type Settlement = taken | passed_over(Offer) | lacks(Search)
+// What came of going to one route for its stretch.
+type Settlement =
+  | taken
+  | queued              // Its lock stayed busy, but isn't stuck, since others saved it meanwhile.
+  | passed_over(Offer)  // It has this offer now, which has fallen behind another route's.
+  | lacks(Search)       // It's ruled out, for this reason.
 
 // The clock, the owner or another helper may have moved first, so the boundary is worked out
 // afresh.
@@ -142,12 +137,10 @@ fn Shift.settle(edit self, chosen: Lead, runner_up: Lead?) -> Settlement {
   }
 
   // Otherwise nothing has changed, unless a file failed, which ends the process.
-  claim if fails StillLocked or (succeeds and result is not :taken) {
-    Day.save never called and @holding == old @holding
-  }
+  claim if succeeds and result is not :taken { Day.save never called and @holding == old @holding }
 
   // A helper is turned away only if the route stays locked, or has nothing for them.
-  claim if fails StillLocked or (succeeds and result is :lacks(_)) {
+  claim if succeeds and result is :queued | :lacks(_) {
     is_ruled_out(chosen.route_name, (old self).stretch().worker)
   }
 
@@ -158,6 +151,7 @@ fn Shift.settle(edit self, chosen: Lead, runner_up: Lead?) -> Settlement {
   // one and kept this one, they'd have two.
   claim before Day.save(_, _, _, _) { Day.sync_routes returned _ }
 
+  stamp = @day.stamp(chosen.route_name)
   @day.sync_routes()
   helper = @stretch().worker
   var settlement = Settlement.taken
@@ -169,7 +163,9 @@ fn Shift.settle(edit self, chosen: Lead, runner_up: Lead?) -> Settlement {
       some(offer) => settlement = :passed_over(offer)
       none => settlement = :lacks(why_no_offer(locked, helper, situation))
     }
-  })
+  }) catch StillLocked(_) {
+    return if @day.stamp(chosen.route_name) != stamp { :queued } else { :lacks(:locked_out) }
+  }
 
   if settlement is not :taken { return settlement }
 
