@@ -113,7 +113,7 @@ fn open_day(folder: Path, plan_folder: Path, options: OpenOptions) {
 
 fn go_on_duty(take today: day.Day, name: Str) {
   var mine = shift.start(today, name)
-  if mine.day.is_rehearsal() { rehearsal.run(edit mine) } else { session.run(edit mine) }
+  if mine.day.is_rehearsal() { mine = rehearsal.run(mine) } else { session.run(edit mine) }
   if mine.has_warned_of_a_route() {
     fail error.other("a route couldn't be read during the shift")
   }

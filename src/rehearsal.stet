@@ -4,29 +4,37 @@ import io
 import tasks
 import unix { Process }
 import ./day
-import ./route { Refusal }
+import ./route { Refusal, Worker }
 import ./shift { Search, Shift }
+import ./ward { Lane }
 import ./wording
 
 // A process that loses more of the day than this gives a misleading picture of it.
 const max_lost_time = 10m
 
-fn say(mine: Shift, line: Str) { io.write_stdout("{mine.name}: {line}\n") }
+type Actor {
+  mine: Shift,
+
+  // What the day's clock would show if this process had lost no time. It moves on by the estimate
+  // for each piece of work, and by each wait for a stretch. All other time is lost.
+  due: Moment,
+}
+
+fn Actor.say(self, line: Str) { io.write_stdout("{@mine.name}: {line}\n") }
 
 fn sleep(real_time: Duration) {
   if tasks.sleep(real_time) is not :woke { fail error.other("the rehearsal was interrupted") }
 }
 
-// Here and below, `due` is what the day's clock would show if this process had lost no time.
-fn spend(mine: Shift, edit due: Moment, seconds: Int) {
-  sleep(mine.day.real_time(seconds * 1s))
-  due += seconds * 1s
+fn Actor.spend(edit self, seconds: Int) {
+  sleep(@mine.day.real_time(seconds * 1s))
+  @due += seconds * 1s
 }
 
-fn unload(edit mine: Shift, edit due: Moment) {
-  spend(mine, edit due, mine.stretch().worker.collector.unload_minutes * 60)
-  mine.report(:cart(0))
-  say(mine, "Emptied the cart.")
+fn Actor.warn_if_behind(self) {
+  if @mine.day.now() - @due > max_lost_time {
+    io.print_error("rounds: {wording.fell_behind(@mine.name)}")
+  }
 }
 
 // Late lanes are unbegun, and at the far end. So the next is late just if all that are left are.
@@ -36,23 +44,36 @@ fn is_next_lane_late(mine: Shift) -> Bool {
   stretch.has_work() and late.size == stretch.end - stretch.first_unfinished()
 }
 
-// Takes the next step in the collector's stretch, and returns false if none is left.
-fn advance(edit mine: Shift, edit due: Moment) -> Bool {
-  worker = copy mine.stretch().worker
-  lane = copy mine.holding.route.next_lane(mine.stretch()) else return false
-  if mine.stretch().is_serving {
-    spend(mine, edit due, worker.collector.seconds_to_serve(lane))
-    mine.report(:done(none))
-  } else if worker.load > 0 and worker.load + lane.kg > worker.collector.cart_kg {
-    unload(edit mine, edit due)
-  } else {
-    spend(mine, edit due, worker.collector.seconds_to_walk(worker.place, lane.place))
-    if is_next_lane_late(mine) { return true }                      // They fell behind on the way.
-    mine.report(:begin) catch Refusal.nothing_left { return true }  // It was taken during the walk.
-    say(mine, wording.position(mine.holding.route, mine.stretch(), mine.day.now()))
-  }
+type Step = go_home | search | finish(Lane) | unload | walk_to(Lane)
 
-  true
+fn next_step(mine: Shift) -> Step {
+  if is_next_lane_late(mine) { return :go_home }
+  stretch = mine.stretch()
+  lane = mine.holding.route.next_lane(stretch) else return :search
+  if stretch.is_serving { return :finish(lane) }
+
+  Worker { load, collector, .. } = stretch.worker
+  if load > 0 and load + lane.kg > collector.cart_kg { :unload } else { :walk_to(lane) }
+}
+
+fn Actor.finish(edit self, lane: Lane) {
+  @spend(@mine.stretch().worker.collector.seconds_to_serve(lane))
+  @mine.report(:done(none))
+}
+
+fn Actor.unload(edit self) {
+  @spend(@mine.stretch().worker.collector.unload_minutes * 60)
+  @mine.report(:cart(0))
+  @say("Emptied the cart.")
+}
+
+// They begin the lane as they reach it, unless it became late on the way, or a helper took it.
+fn Actor.walk_to(edit self, lane: Lane) {
+  worker = @mine.stretch().worker
+  @spend(worker.collector.seconds_to_walk(worker.place, lane.place))
+  if is_next_lane_late(@mine) { return }
+  @mine.report(:begin) catch Refusal.nothing_left { return }
+  @say(wording.position(@mine.holding.route, @mine.stretch(), @mine.day.now()))
 }
 
 fn is_shift_over(mine: Shift) -> Bool {
@@ -83,63 +104,65 @@ fn pause_between_searches(today: day.Day, cost: Duration) -> Duration {
 }
 
 // Searches until there may be a stretch, the shift is over, or nobody on duty has lanes left.
-fn wait_for_stretch(edit mine: Shift, edit due: Moment) -> Search {
-  require not mine.stretch().has_work()
+fn Actor.wait_for_stretch(edit self) -> Search {
+  require not @mine.stretch().has_work()
 
   var earlier: Lull? = none
   loop {
-    invariant day.Day.save never called and not mine.stretch().has_work()
+    invariant day.Day.save never called and not @mine.stretch().has_work()
 
-    (began, used) = (mine.day.now(), processor_time())
-    outcome = mine.look_for_stretch()
-    if outcome is :taken | :needs_room | :locked_out or is_shift_over(mine) { return outcome }
+    (began, used) = (@mine.day.now(), processor_time())
+    outcome = @mine.look_for_stretch()
+    if outcome is :taken | :needs_room | :locked_out or is_shift_over(@mine) { return outcome }
 
     // The lull has to span a whole search, since the last to go home may have left lanes behind.
-    lull = find_lull(mine.day)
+    lull = find_lull(@mine.day)
     if lull is none {
-      sleep(pause_between_searches(mine.day, processor_time() - used))
+      sleep(pause_between_searches(@mine.day, processor_time() - used))
     }
 
-    due += mine.day.now() - began  // Waiting isn't lost time.
+    @due += @mine.day.now() - began  // Waiting isn't lost time.
     if lull is not none and lull == earlier { return outcome }
     earlier = lull
   }
 }
 
 // Works until nothing more can come on offer, or it's time to go home.
-fn work(edit mine: Shift, edit due: Moment) {
+fn Actor.work(edit self) {
   loop {
     invariant day.Day.save never failed
 
-    mine.refresh()
-    if is_next_lane_late(mine) { return say(mine, "Going home.") }
-    if advance(edit mine, edit due) { continue }
-
-    outcome = wait_for_stretch(edit mine, edit due)
-    say(mine, wording.search(outcome, mine.holding.route, mine.stretch()))
-    match outcome {
-      :taken | :locked_out => {}
-      :needs_room => unload(edit mine, edit due)
-      :nothing | :needs_time | :unreadable => return
+    @mine.refresh()
+    match next_step(@mine) {
+      :go_home => return @say("Going home.")
+      :finish(lane) => @finish(lane)
+      :unload => @unload()
+      :walk_to(lane) => @walk_to(lane)
+      :search => {
+        outcome = @wait_for_stretch()
+        @say(wording.search(outcome, @mine.holding.route, @mine.stretch()))
+        match outcome {
+          :taken | :locked_out => {}
+          :needs_room => @unload()
+          :nothing | :needs_time | :unreadable => return
+        }
+      }
     }
   }
 }
 
-fn warn_if_behind(mine: Shift, due: Moment) {
-  if mine.day.now() - due > max_lost_time {
-    io.print_error("rounds: {wording.fell_behind(mine.name)}")
-  }
-}
-
-pub fn run(edit mine: Shift) {
+// Returns the shift as it ended.
+pub fn run(take mine: Shift) -> Shift {
   claim before day.Day.save(_, _, _, _) { day.Day.save never failed }
 
   // This is when the day was opened, unless an earlier process of theirs has done some work.
-  var due = mine.stretch().worker.since
-  work(edit mine, edit due) catch e {
-    warn_if_behind(mine, due)
+  due = mine.stretch().worker.since
+  var actor = Actor { mine, due }
+  actor.work() catch e {
+    actor.warn_if_behind()
     fail e
   }
 
-  warn_if_behind(mine, due)
+  actor.warn_if_behind()
+  actor.mine
 }
