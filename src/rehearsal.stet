@@ -1,4 +1,6 @@
 // Plays a collector who walks and serves at their estimated pace, to show how a plan would go.
+part waiting
+
 import error
 import io
 import tasks
@@ -30,6 +32,9 @@ fn Actor.spend(edit self, seconds: Int) {
   sleep(@mine.day.real_time(seconds * 1s))
   @due += seconds * 1s
 }
+
+// Waiting isn't lost time.
+fn Actor.excuse_time_since(edit self, began: Moment) { @due += @mine.day.now() - began }
 
 fn Actor.warn_if_behind(self) {
   if @mine.day.now() - @due > max_lost_time {
@@ -74,57 +79,6 @@ fn Actor.walk_to(edit self, lane: Lane) {
   if is_next_lane_late(@mine) { return }
   @mine.report(:begin) catch Refusal.nothing_left { return }
   @say(wording.position(@mine.holding.route, @mine.stretch(), @mine.day.now()))
-}
-
-fn is_shift_over(mine: Shift) -> Bool {
-  mine.stretch().worker.shift_end is some(end) and end <= mine.day.now()
-}
-
-// Nobody on duty had lanes left, in any route as it was read. Routes are read one at a time, so
-// that can miss someone who moves to an earlier one, but then the next Lull has more stretches.
-data Lull { stretch_count: Int }
-
-fn find_lull(today: day.Day) -> Lull? {
-  var stretch_count = 0
-  for name in today.crew() {
-    loaded = today.load(name) catch _ { continue }  // The search warns of it.
-    if not today.situation(loaded).on_duty.is_empty() { return none }
-    stretch_count += loaded.stretches.size
-  }
-
-  Lull { stretch_count }
-}
-
-fn processor_time() -> Duration { Process.read_clock(:thread) / 1000 * 1us }
-
-// The real time between searches that each cost this much. It's long enough that a whole crew who
-// wait use about one core between them, or they'd make those at work fall behind.
-fn pause_between_searches(today: day.Day, cost: Duration) -> Duration {
-  max(min(today.real_time(1m), 1s), cost * today.most_on_duty())
-}
-
-// Searches until there may be a stretch, the shift is over, or nobody on duty has lanes left.
-fn Actor.wait_for_stretch(edit self) -> Search {
-  require not @mine.stretch().has_work()
-
-  var earlier: Lull? = none
-  loop {
-    invariant day.Day.save never called and not @mine.stretch().has_work()
-
-    (began, used) = (@mine.day.now(), processor_time())
-    outcome = @mine.look_for_stretch()
-    if outcome is :taken | :needs_room | :locked_out or is_shift_over(@mine) { return outcome }
-
-    // The lull has to span a whole search, since the last to go home may have left lanes behind.
-    lull = find_lull(@mine.day)
-    if lull is none {
-      sleep(pause_between_searches(@mine.day, processor_time() - used))
-    }
-
-    @due += @mine.day.now() - began  // Waiting isn't lost time.
-    if lull is not none and lull == earlier { return outcome }
-    earlier = lull
-  }
 }
 
 // Works until nothing more can come on offer, or it's time to go home.
