@@ -36,22 +36,21 @@ pub fn Shift.revisit(edit self, lane_name: Str, households: MoreHouseholds) -> (
   (saved.lanes[lane], served)
 }
 
-// This needs no lock, since a lane never leaves its route. No two lanes of a day share a spelling,
-// so a route that can't be read matters only if no other has the lane.
+// This needs no lock, since a lane never leaves its route.
 fn Shift.find_route_of(edit self, lane_name: Str) -> Text {
-  var passed_over = List<Unreadable>(), spelled_otherwise: Text? = none
-  for name in [@holding.route_name] + @day.crew().filter(other => other != @holding.route_name) {
-    loaded = read_route(@day, name, :revisiting, @name) catch unreadable {
+  var finder = LaneFinder.new(lane_name), found_in: Text? = none, passed_over = List<Unreadable>()
+  present = @holding.route_name
+  for route_name in [present] + @day.crew().filter(other => other != present) {
+    loaded = read_route(@day, route_name, :revisiting, @name) catch unreadable {
       passed_over.push(unreadable)
       continue
     }
 
-    lane = loaded.find_lane(lane_name) else continue
-    if loaded.lanes[lane].is_spelled(lane_name) { return name }
-    if spelled_otherwise is none { spelled_otherwise = name }
+    if finder.find_better(loaded.lanes) is not none { found_in = route_name }
+    if finder.is_done() { break }
   }
 
-  if spelled_otherwise is some(route_name) { return route_name }
+  if found_in is some(route_name) { return route_name }
   if passed_over.is_empty() { fail Refusal.no_such_lane }
   for unreadable in passed_over { unreadable.warn(@day, edit @warned_of) }
   fail Refusal.lane_unreadable

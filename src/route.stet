@@ -158,9 +158,8 @@ pub fn Route.next_lane(self, stretch: Stretch) -> read Lane? {
 }
 
 pub fn Route.find_lane(self, name: Str) -> Size? {
-  key = ward.lane_key(name)
-  first = try @lanes.find_where(lane => ward.lane_key(lane.name) == key)
-  @lanes.find_where(lane => lane.is_spelled(name)) else first
+  var finder = ward.LaneFinder.new(name)
+  finder.find_better(@lanes)
 }
 
 pub fn Route.begin(edit self, index: Size, now: Moment) {

@@ -7,7 +7,7 @@ import ./choice { Lead }
 import ./day { Day, Duty, StillLocked }
 import ./route { Offer, Refusal, Revisit, Route, Situation, Stretch, Worker }
 import ./turns
-import ./ward { Households, Kilograms, Lane, MoreHouseholds, ShiftMinutes }
+import ./ward { Households, Kilograms, Lane, LaneFinder, MoreHouseholds, ShiftMinutes }
 
 // Stretch `index` of the route of `route_name`, as that was last read. A helper may have moved the
 // boundary since.

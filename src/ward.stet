@@ -30,12 +30,37 @@ pub fn lane_key(name: Str) -> Text {
   unicode.name_key(unicode.words(seen).join(" "))
 }
 
-// Whether the names differ only in case or in extra plain spaces. An older day may have two lanes
-// with the same key, and this tells them apart.
-pub fn Lane.is_spelled(self, name: Str) -> Bool {
+// Whether the names differ only in case or in extra plain spaces.
+fn Lane.is_spelled(self, name: Str) -> Bool {
   unicode.name_key(@name.words().list().join(" "))
     == unicode.name_key(name.words().list().join(" "))
 }
+
+// Finds the lane that a typed name means, in one route or in several in turn. Older builds told
+// more names apart, so a day that one saved may have two lanes with the same key. So that both can
+// still be named, the one that's spelled as typed wins, or else the first that's found.
+pub type LaneFinder { name: Text, key: Text, best: Find = :nothing }
+
+type Find = nothing | same_key | same_spelling
+
+pub fn LaneFinder.new(name: Str) -> LaneFinder { LaneFinder { name, key: lane_key(name) } }
+
+// The best of these lanes, if it wins over any that was found before.
+pub fn LaneFinder.find_better(edit self, lanes: [Lane]) -> Size? {
+  if @is_done() { return none }
+  first = try lanes.find_where(lane => lane_key(lane.name) == @key)
+  if lanes.find_where(lane => lane.is_spelled(@name)) is some(spelled) {
+    @best = :same_spelling
+    return spelled
+  }
+
+  if @best is :same_key { return none }
+  @best = :same_key
+  first
+}
+
+// No two lanes of a day share a spelling, so there's no need to look further.
+pub fn LaneFinder.is_done(self) -> Bool { @best is :same_spelling }
 
 pub data Collector {
   name: Text,

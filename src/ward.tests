@@ -25,3 +25,13 @@ test "more lanes never take less time" (worker: Collector, lanes: List<Lane>, ex
   shorter = worker.seconds_to_finish(east(0), 0, lanes)
   expect 0 <= shorter <= worker.seconds_to_finish(east(0), 0, lanes + [extra])
 }
+
+test "of lanes with the same key, the one that's spelled as typed wins, or else the first" {
+  (other, pasted, typed) = (lane(1), Lane { ..lane(2), name: "Lane\u{a0}2" }, lane(2))
+  var finder = LaneFinder.new("lane  2")
+  expect finder.find_better([other]) is none
+  expect finder.find_better([other, pasted, pasted]) == 1 and not finder.is_done()
+  expect finder.find_better([pasted]) is none
+  expect finder.find_better([pasted, typed]) == 1 and finder.is_done()
+  expect finder.find_better([typed]) is none
+}
