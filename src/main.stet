@@ -63,6 +63,8 @@ claim never uses day.Day.change except [shift.Shift.report, shift.Shift.revisit,
 claim never uses io.Folder.open_to_write except [day.Day.change, day.Day.report_for_duty]
 claim never uses io.File.lock except [day.Day.change]
 
+// What may be changed: a route by `Day.save` alone, so the claims above cover every write to one.
+// The rest only read, make a new day, lock or sync.
 claim never uses files except [
   files.read,
   day.create,
@@ -74,10 +76,11 @@ claim never uses files except [
   io.Folder.sync,
 ]
 
-// A process opens one day, once, and from then on reaches its files only through what it has open.
-// So it stays with that day, whatever later takes the folder's name. The watch only wakes it.
+// A process opens one day, once.
 claim before day.open(_) { day.open never called }
 
+// How files may be reached: once the day is open, only through what the process holds open. So it
+// stays with that day, whatever later takes the folder's name. The watch only wakes it.
 claim never uses files except [
   plan.read,
   system.time_zone,

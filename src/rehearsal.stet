@@ -78,7 +78,7 @@ fn Actor.walk_to(edit self, lane: Lane) {
   @spend(worker.collector.seconds_to_walk(worker.place, lane.place))
   if is_next_lane_late(@mine) { return }
   @mine.report(:begin) catch Refusal.nothing_left { return }
-  @say(wording.position(@mine.holding.route, @mine.stretch(), @mine.day.now()))
+  @say(wording.progress(@mine.holding.route, @mine.stretch(), @mine.day.now()))
 }
 
 // Works until nothing more can come on offer, or it's time to go home.

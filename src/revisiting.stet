@@ -1,7 +1,7 @@
 // What `also` does: it adds a `Revisit` to a finished lane, on whichever route has that lane.
 part of shift
 
-// Reports more households of a finished lane, on any route, and returns the lane and its new count.
+// Reports more households of a finished lane, and returns the lane and its new count.
 // Fails with a `route.Refusal` if there's no such lane, or the report doesn't suit it.
 pub fn Shift.revisit(edit self, lane_name: Str, households: MoreHouseholds) -> (Lane, Int) {
   spec made = Revisit { by_name: old @name, households }

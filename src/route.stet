@@ -20,7 +20,8 @@ pub data Worker {
 // A finished lane. `households` leaves out those where nobody was home at the time.
 pub data Visit { households: Households, finished: Moment, revisits: List<Revisit> = [] }
 
-// Some of those were served afterwards, by this collector, who needn't be the lane's.
+// What one `also` saves: more households of a finished lane were served afterwards, by this
+// collector, who needn't be the lane's.
 pub data Revisit { by_name: Text, households: MoreHouseholds }
 
 pub fn Visit.served(self) -> Int { @households + @revisits.sum(revisit => revisit.households) }

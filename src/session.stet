@@ -35,8 +35,8 @@ fn parse(line: [u8]) -> Request? {
 
 fn say(line: Str) { io.write_stdout("{line}\n") }
 
-fn tell_position(mine: Shift) {
-  say(wording.position(mine.holding.route, mine.stretch(), mine.day.now()))
+fn tell_progress(mine: Shift) {
+  say(wording.progress(mine.holding.route, mine.stretch(), mine.day.now()))
 }
 
 // Returns true if there was anything to tell.
@@ -56,14 +56,14 @@ fn guide(edit mine: Shift) {
     say(wording.search(outcome, mine.holding.route, mine.stretch()))
   }
 
-  tell_position(mine)
+  tell_progress(mine)
 }
 
 // There's no search, since the line may have been meant to say that the cart is full, or to quit.
 fn refuse(edit mine: Shift, reason: Str) {
   say("No: {reason}.")
   _ = tell_losses(edit mine)
-  tell_position(mine)
+  tell_progress(mine)
 }
 
 // Returns false if the collector is leaving.
@@ -143,7 +143,7 @@ pub fn run(edit mine: Shift) {
 
     (has_changed, input) =
       tasks.race(() => wait_for_change(edit watch, mine.holding.route_name), () => Stdin.read(4096))
-    if has_changed and tell_losses(edit mine) { tell_position(mine) }
+    if has_changed and tell_losses(edit mine) { tell_progress(mine) }
 
     var typed = List<u8>()
     match take input {

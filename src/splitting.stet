@@ -3,7 +3,7 @@ part of route
 
 // An owner who's off duty, or has late lanes, is expected to finish tomorrow. With "never", taking
 // only a part of their stretch couldn't bring the pair's finish earlier.
-const absence_seconds = 24 * 60 * 60
+const put_off_seconds = 24 * 60 * 60
 
 // The facts of the moment that an estimate depends on.
 pub data Situation { now: Moment, on_duty: Set<Text> }
@@ -127,7 +127,7 @@ fn owner_seconds(lanes: [Lane], stretch: Stretch, end: Int, situation: Situation
 
   if end == stretch.first_unfinished() { return 0 }
   is_put_off = situation.is_absent(stretch) or is_short_of_time(lanes, stretch, end, situation)
-  seconds_left(lanes, stretch, end, situation.now) + if is_put_off { absence_seconds } else { 0 }
+  seconds_left(lanes, stretch, end, situation.now) + if is_put_off { put_off_seconds } else { 0 }
 }
 
 // When the later of the two would finish, if the helper took the stretch's lanes from `cut` on.

@@ -4,7 +4,7 @@ import ./shift { Search }
 import ./ward { Lane }
 
 // Where the collector stands, and what to do next.
-pub fn position(current: Route, stretch: Stretch, now: Moment) -> Text {
+pub fn progress(current: Route, stretch: Stretch, now: Moment) -> Text {
   cart = "cart {stretch.worker.load}/{stretch.worker.collector.cart_kg} kg"
   lane = current.next_lane(stretch) else return "No lanes left, {cart}."
 
