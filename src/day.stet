@@ -198,14 +198,14 @@ pub fn Day.situation(self, current: Route) -> Situation {
   // Nobody with work left is taken to be absent, or at work, without asking the kernel.
   claim if succeeds {
     every stretch in current.stretches {
-      name = stretch.worker.collector.name
+      name = stretch.holder()
       not stretch.has_work() or Day.is_on_duty(name: name) returned (result.on_duty.has(name))
     }
   }
 
   var on_duty = Set<Text>()
   for stretch in current.stretches {
-    name = stretch.worker.collector.name
+    name = stretch.holder()
     if stretch.has_work() and @is_on_duty(name) { _ = on_duty.add(name) }
   }
 

@@ -49,7 +49,7 @@ pub fn lanes(routes: Map<Text, Route>, local: Zone) -> Text {
           none => (if index < stretch.first_unbegun() { "begun" } else { "waiting" }, 0, "")
         }
 
-        holder = stretch.worker.collector.name
+        holder = stretch.holder()
         sheet.write_row([
           route_name,
           lane.name,

@@ -46,6 +46,14 @@ pub data Handover {
   was_owner_short_of_time: Bool = false,  // They were on duty, and had late lanes.
 }
 
+// The name of the collector whose stretch this is.
+pub fn Stretch.holder(self) -> Str {
+  // Other claims use this too, so it has its own.
+  claim result == @worker.collector.name
+
+  @worker.collector.name
+}
+
 pub fn Stretch.first_unfinished(self) -> Int { @first + @visits.size }
 
 pub fn Stretch.first_unbegun(self) -> Int {

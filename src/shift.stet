@@ -35,12 +35,12 @@ pub type Shift {
   }
 
 spec fn is_held_by(current: Route, index: Int, name: Str) -> Bool {
-  current.stretches.get(index) is some(stretch) and stretch.worker.collector.name == name
+  current.stretches.get(index) is some(stretch) and stretch.holder() == name
 }
 
 // Stretches are never removed or renumbered, so this fails only if someone has replaced the file.
 fn check_holder(loaded: Route, index: Size, name: Str) {
-  if loaded.stretches.get(index)?.worker.collector.name != name {
+  if loaded.stretches.get(index)?.holder() != name {
     fail error.other("{name}'s stretch is missing from its route file")
   }
 }

@@ -47,7 +47,7 @@ fn save_route(name: Str, changed: Route) { io.save("day/routes/{name}.json", jso
 
 fn unfinished_stretches(name: Str) -> Int {
   day.open("day").load_all().values().sum(loaded => {
-    loaded.stretches.count(stretch => stretch.has_work() and stretch.worker.collector.name == name)
+    loaded.stretches.count(stretch => stretch.has_work() and stretch.holder() == name)
   })
 }
 
@@ -222,7 +222,7 @@ test "a collector hears once of each stretch that's taken from them, and of no o
   expect chhaya.look_for_stretch() == :taken and chhaya.stretch().handover?.from == "bala"
 
   asha.refresh()
-  expect asha.take_losses().map(taken => copy taken.worker.collector.name) == ["bala"]
+  expect asha.take_losses().map(taken => "{taken.holder()}") == ["bala"]
   expect asha.take_losses().is_empty()
 
   // A new process doesn't bring up old news.

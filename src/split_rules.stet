@@ -40,7 +40,7 @@ spec fn is_fair_split_of(was: Route, now: Route, index: Int, situation: Situatio
     // Each of the two is expected to finish before the owner would have done alone.
     and together < alone
     // The record of the split is true.
-    and handover.from == whole.worker.collector.name
+    and handover.from == whole.holder()
     and handover.at == situation.now
     and handover.lane_count == lanes.size
     and handover.seconds_saved == alone - together
@@ -80,7 +80,7 @@ spec fn is_true_offer(route: Route, offer: Offer, helper: Worker, situation: Sit
   stretch = route.stretches.get(offer.index) else return false
   is_allowed(route.lanes, stretch, offer.cut, helper, situation)
     and offer.end == stretch.end
-    and offer.is_owner_absent == not situation.on_duty.has(stretch.worker.collector.name)
+    and offer.is_owner_absent == not situation.on_duty.has(stretch.holder())
     and offer.is_owner_short_of_time == has_late_lanes(route.lanes, stretch, stretch.end, situation)
     and offer.metres_away == ward.metres_between(helper.place, route.lanes[offer.cut].place)
     and offer.seconds_saved
@@ -111,7 +111,7 @@ spec fn is_no_better(
 ) -> Bool {
   offer.is_owner_absent or offer.is_owner_short_of_time or every cut in 0..lanes.size {
     if is_allowed(lanes, stretch, cut, helper, situation) {
-      situation.on_duty.has(stretch.worker.collector.name)
+      situation.on_duty.has(stretch.holder())
         and not has_late_lanes(lanes, stretch, stretch.end, situation)
         and owner_finish(lanes, stretch, stretch.end, situation)
             - pair_finish(lanes, stretch, cut, helper, situation)
@@ -156,7 +156,7 @@ spec fn helper_finish(taken: [Lane], helper: Worker) -> Int {
 spec fn owner_finish(lanes: [Lane], stretch: Stretch, end: Int, situation: Situation) -> Int {
   if not (stretch.first + stretch.visits.size < end <= lanes.size) { return 0 }
 
-  is_absent = not situation.on_duty.has(stretch.worker.collector.name)
+  is_absent = not situation.on_duty.has(stretch.holder())
   work_left(lanes, stretch, end, situation.now)
     + if is_absent or has_late_lanes(lanes, stretch, end, situation) { 86_400 } else { 0 }
 }
@@ -201,8 +201,7 @@ proof fn lanes_after_a_late_one_are_late(lanes: [Lane], stretch: Stretch, now: M
 
 // If any lane before `end` is late, the last one is.
 spec fn has_late_lanes(lanes: [Lane], stretch: Stretch, end: Int, situation: Situation) -> Bool {
-  situation.on_duty.has(stretch.worker.collector.name)
-    and is_late(lanes, stretch, end - 1, situation.now)
+  situation.on_duty.has(stretch.holder()) and is_late(lanes, stretch, end - 1, situation.now)
 }
 
 // Someone who has to leave now is expected at no more doors, beyond the lane that they're in.

@@ -8,9 +8,7 @@ const put_off_seconds = 24 * 60 * 60
 // The facts of the moment that an estimate depends on.
 pub data Situation { now: Moment, on_duty: Set<Text> }
 
-pub fn Situation.is_absent(self, stretch: Stretch) -> Bool {
-  not @on_duty.has(stretch.worker.collector.name)
-}
+pub fn Situation.is_absent(self, stretch: Stretch) -> Bool { not @on_duty.has(stretch.holder()) }
 
 // The lanes `cut..end` at the far end of stretch `index`, which a helper could take.
 pub data Offer {
@@ -304,7 +302,7 @@ pub fn Route.split(edit self, helper: Worker, situation: Situation) -> Offer? {
     first: offer.cut,
     end: owned.end,
     handover: Handover {
-      from: owned.worker.collector.name,
+      from: owned.holder(),
       at: situation.now,
       lane_count: owned.end - offer.cut,
       seconds_saved: offer.seconds_saved,

@@ -60,11 +60,10 @@ fn find_present_stretch(today: Day, name: Str) -> Holding {
       invariant if latest is some(held) { is_held_by(held.route, held.index, name) }
       invariant turn_of(latest) >= turn_of(before)
       invariant every passed in loaded.stretches[..index] {
-        passed.worker.collector.name != name
-          or (not passed.has_work() and passed.worker.turn <= turn_of(latest))
+        passed.holder() != name or (not passed.has_work() and passed.worker.turn <= turn_of(latest))
       }
 
-      if stretch.worker.collector.name != name { continue }
+      if stretch.holder() != name { continue }
       if stretch.has_work() { return Holding { route_name, index, route: loaded } }
       if latest is some(rival) and rival.stretch().worker.turn >= stretch.worker.turn { continue }
       latest = Holding { route_name, index, route: loaded }

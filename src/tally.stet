@@ -19,7 +19,7 @@ fn Credit.add(edit self, route: Route, stretch: Stretch) {
     amount(self, column) == amount(old self, column) + due(route, stretch, column)
   }
 
-  @add_served(route, stretch.worker.collector.name, stretch.visits.sum(visit => visit.households))
+  @add_served(route, stretch.holder(), stretch.visits.sum(visit => visit.households))
 
   next = stretch.first_unfinished()
   served = stretch.visits.sum(visit => visit.served())
@@ -71,7 +71,7 @@ fn Tally.add_stretch(edit self, route: Route, stretch: Stretch) {
     }
   }
 
-  @by_name.get_or_insert(stretch.worker.collector.name, Credit {}).add(route, stretch)
+  @by_name.get_or_insert(stretch.holder(), Credit {}).add(route, stretch)
   @total.add(route, stretch)
 
   spec before = self

@@ -47,7 +47,7 @@ spec fn share(route: Route, stretches: [Stretch], name: Str, column: Column) -> 
 spec fn due_to(route: Route, stretch: Stretch, name: Str, column: Column) -> Int {
   revisited = stretch.visits.sum(visit => revisited_by(visit.revisits, name))
   credited(route, name, revisited, column)
-    + if stretch.worker.collector.name == name { due(route, stretch, column) } else { 0 }
+    + if stretch.holder() == name { due(route, stretch, column) } else { 0 }
 }
 
 spec fn revisited_by(revisits: [Revisit], name: Str) -> Int {
@@ -62,13 +62,13 @@ spec fn credited(route: Route, name: Str, served: Int, column: Column) -> Int {
 // A new day gives each route's first stretch to the collector that it's named for, and no save
 // changes whose a stretch is.
 spec fn is_planned_for(route: Route, name: Str) -> Bool {
-  route.stretches.first()?.worker.collector.name == name
+  route.stretches.first()?.holder() == name
 }
 
 // All that this collector has served on this route, in whichever stretches, and by revisits.
 spec fn served_by(route: Route, name: Str) -> Int {
   route.stretches.sum(stretch => {
-    is_holder = stretch.worker.collector.name == name
+    is_holder = stretch.holder() == name
     stretch.visits.sum(visit => revisited_by(visit.revisits, name))
       + if is_holder { stretch.visits.sum(visit => visit.households) } else { 0 }
   })
@@ -78,7 +78,7 @@ spec fn due(route: Route, stretch: Stretch, column: Column) -> Int {
   next = stretch.first + stretch.visits.size
   if not (next <= stretch.end <= route.lanes.size) { return 0 }
   served = stretch.visits.sum(visit => visit.households)
-  is_own = is_planned_for(route, stretch.worker.collector.name)
+  is_own = is_planned_for(route, stretch.holder())
   match column {
     :own => if is_own { served } else { 0 }
     :for_others => if is_own { 0 } else { served }

@@ -9,7 +9,7 @@ import ./route { Route, Worker }
 // This worker's collector has had no later turn on this route.
 pub spec fn is_latest_in(current: Route, worker: Worker) -> Bool {
   every stretch in current.stretches {
-    stretch.worker.collector.name != worker.collector.name or stretch.worker.turn <= worker.turn
+    stretch.holder() != worker.collector.name or stretch.worker.turn <= worker.turn
   }
 }
 
@@ -30,7 +30,7 @@ pub spec fn is_orderly(routes: Map<Text, Route>) -> Bool {
 spec fn is_only_with_turn(routes: Map<Text, Route>, name: Str, index: Int, worker: Worker) -> Bool {
   every other_name, current in routes {
     every other_index, other in current.stretches {
-      if other.worker.collector.name == worker.collector.name and other.worker.turn == worker.turn {
+      if other.holder() == worker.collector.name and other.worker.turn == worker.turn {
         other_name == name and other_index == index
       }
     }
@@ -40,7 +40,7 @@ spec fn is_only_with_turn(routes: Map<Text, Route>, name: Str, index: Int, worke
 // Each route is one stretch, held by the collector that it's named for.
 pub spec fn is_new_day(routes: Map<Text, Route>) -> Bool {
   every name, planned in routes {
-    planned.stretches.size == 1 and planned.stretches[0].worker.collector.name == name
+    planned.stretches.size == 1 and planned.stretches[0].holder() == name
   }
 }
 
@@ -100,7 +100,7 @@ pub proof fn a_split_keeps_order(
   claim is_orderly(now)
   claim is_followed(now, name, now[name].stretches.size - 1)
   claim every worker: Worker {
-    if worker.collector.name != finished.worker.collector.name and is_latest(was, worker) {
+    if worker.collector.name != finished.holder() and is_latest(was, worker) {
       is_latest(now, worker)
     }
   }
@@ -110,10 +110,10 @@ pub proof fn a_split_keeps_order(
 pub proof fn only_the_latest_has_work(routes: Map<Text, Route>, name: Text, index: Size) {
   require is_orderly(routes) and is_followed(routes, name, index)
 
-  spec collector = routes[name].stretches[index].worker.collector.name
+  spec collector = routes[name].stretches[index].holder()
   claim every other_name, current in routes {
     every other_index, other in current.stretches {
-      if other.worker.collector.name == collector and other.has_work() {
+      if other.holder() == collector and other.has_work() {
         other_name == name and other_index == index
       }
     }

@@ -33,7 +33,7 @@ pub fn new_count(lane: Lane, served: Int) -> Text {
 }
 
 pub fn loss(current: Route, taken: Stretch) -> Text {
-  "{taken.worker.collector.name} took {taken_lanes(current, taken)}, from you."
+  "{taken.holder()} took {taken_lanes(current, taken)}, from you."
 }
 
 pub fn split(current: Route, taken: Stretch) -> Text {
@@ -46,7 +46,7 @@ pub fn split(current: Route, taken: Stretch) -> Text {
     "to finish {minutes(handover.seconds_saved)} earlier"
   }
 
-  "{taken.worker.collector.name} took {taken_lanes(current, taken)}, from {handover.from}, {gain}."
+  "{taken.holder()} took {taken_lanes(current, taken)}, from {handover.from}, {gain}."
 }
 
 pub fn short_of_time(name: Str, late: [Lane]) -> Text {
