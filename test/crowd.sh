@@ -2,20 +2,14 @@
 # Rehearses a ward of 40 real processes with uneven routes. Four collectors are absent, and the rest
 # are killed twice along the way. Each lane has to be served exactly once.
 set -eu
+. "$(dirname "$0")/city.sh"
 
-mkdir -p plan/routes
-awk 'BEGIN {
-  print "name,cart_kg,x,y,seconds_per_household" > "plan/crew.csv"
+write_plan seconds_per_household '
   for (c = 1; c <= 44; c++) {
-    print "c" c "," 80 + c % 5 * 20 "," c % 7 * 200 "," c * 20 "," 40 + c % 4 * 15 > "plan/crew.csv"
-    file = "plan/routes/c" c ".csv"
-    print "lane,households,kg,x,y" > file
-    for (l = 1; l <= c * 7 % 25; l++) {
-      print "c" c "-" l "," 5 + (c + l) % 20 "," 5 + c * l % 30 "," c % 7 * 200 + l * 10 "," c * 20 > file
-    }
-    close(file)
-  }
-}'
+    x = c % 7 * 200
+    collector("c" c, 80 + c % 5 * 20, x, c * 20, 40 + c % 4 * 15)
+    for (l = 1; l <= c * 7 % 25; l++) lane(5 + (c + l) % 20, 5 + c * l % 30, x + l * 10, c * 20)
+  }'
 "$PROGRAM" open day plan --rehearse 3000
 
 start_crew() {

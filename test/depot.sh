@@ -2,20 +2,10 @@
 # Starts 200 relief collectors from one depot, in a city of 3,500 absent owners. Started together,
 # they take no more than twice as long as one after another, and share out the same stretches.
 set -eu
+. "$(dirname "$0")/city.sh"
 
-mkdir -p plan/routes
-awk 'function route(name, x, count, shift,  file, l) {
-  print name ",150," x ",0," shift > "plan/crew.csv"
-  file = "plan/routes/" name ".csv"
-  print "lane,households,kg,x,y" > file
-  for (l = 1; l <= count; l++) print name "-" l ",20,15," x ",0" > file
-  close(file)
-}
-BEGIN {
-  print "name,cart_kg,x,y,shift_minutes" > "plan/crew.csv"
-  for (c = 1; c <= 3500; c++) route("c" c, c * 300, 15, 480)
-  for (r = 1; r <= 200; r++) route("r" r, 0, 0, 1440)
-}'
+write_plan shift_minutes "$city"'
+  for (r = 1; r <= 200; r++) collector("r" r, 150, 0, 0, 1440)'
 
 # Prints the milliseconds until every helper of day $1 has been answered, starting $2 at a time.
 # They stay on duty until then, since this holds their input open.

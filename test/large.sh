@@ -3,22 +3,18 @@
 # weightless lanes, which is the search's worst case, since every cut fits in the cart. Another has
 # the largest numbers that a plan may hold.
 set -eu
+. "$(dirname "$0")/city.sh"
 
-mkdir -p plan/routes
-awk 'function route(name, cart, x, count, households, kg,  file, l) {
-  print name "," cart "," x ",0" > "plan/crew.csv"
-  file = "plan/routes/" name ".csv"
-  print "lane,households,kg,x,y" > file
-  for (l = 1; l <= count; l++) print name "-" l "," households "," kg "," x "," l * 20 > file
-  close(file)
-}
-BEGIN {
-  print "name,cart_kg,x,y" > "plan/crew.csv"
-  for (c = 1; c <= 3500; c++) route("c" c, 150, 900000 + c, 15, 20, 15)
-  route("long", 150, 0, 10000, 1, 0)
-  route("heavy", 1, -10000000, 1000, 100000, 100000)
-  route("helper", 100000, 0, 0, 0, 0)
-}'
+write_plan '' '
+  for (c = 1; c <= 3500; c++) {
+    collector("c" c, 150, 900000 + c, 0)
+    lanes(15, 20, 15, 900000 + c, 20, 20)
+  }
+  collector("long", 150, 0, 0)
+  lanes(10000, 1, 0, 0, 20, 20)
+  collector("heavy", 1, -10000000, 0)
+  lanes(1000, 100000, 100000, -10000000, 20, 20)
+  collector("helper", 100000, 0, 0)'
 
 "$PROGRAM" open day plan
 printf 'begin\ndone\n' | "$PROGRAM" work day helper | grep 'Took .* to long-10000, from long'
