@@ -90,8 +90,9 @@ README.md explains the words that are used here.
   empties it only between lanes, so the two can count trips differently.
 
 ### Routes that can't be read
-A route that can't be read stops `status`, `record` and `lanes`. `work` passes over it as this table
-says, and once it has warned of one, it exits with 1 at the end.
+A route that can't be read stops `status`, `record` and `lanes`, and a running process whose stretch
+is in it. Otherwise `work` passes over it as this table says, and once it has warned of one, it
+exits with 1 at the end.
 
 | When | It warns | If the other routes don't have what's wanted | A file that holds someone else's route |
 |-|-|-|-|
