@@ -63,8 +63,8 @@ claim never uses day.Day.change except [shift.Shift.report, shift.Shift.revisit,
 claim never uses io.Folder.open_to_write except [day.Day.change, day.Day.report_for_duty]
 claim never uses io.File.lock except [day.Day.change]
 
-// What may be changed: a route by `Day.save` alone, so the claims above cover every write to one.
-// The rest only read, make a new day, lock or sync.
+// Once a day is made, only `Day.save` writes a route, so the claims above cover every change to
+// one. The others in this list only read, lock or sync.
 claim never uses files except [
   files.read,
   day.create,
@@ -79,7 +79,7 @@ claim never uses files except [
 // A process opens one day, once.
 claim before day.open(_) { day.open never called }
 
-// How files may be reached: once the day is open, only through what the process holds open. So it
+// From then on, it reaches that day's files only through the folder that it holds open. So it
 // stays with that day, whatever later takes the folder's name. The watch only wakes it.
 claim never uses files except [
   plan.read,

@@ -8,14 +8,14 @@ part of shift
 
 type Job = starting | revisiting | searching
 
-// Whether a file that holds someone else's route counts as unreadable. Otherwise it's used as it
-// is.
+// Whether a file that holds someone else's route counts as unreadable. If not, it's used as it is.
 table refuses_wrong_route(job: Job, is_own_file: Bool) -> Bool {
   // A start relies on the collector's own file to have a stretch of theirs.
   :starting   | true  => true
   :starting   | false => false
   // `also` would find the lane in a copy of its route, and save the count there.
   :revisiting | _     => true
+  // A search goes by the stretches in a file, whoever that file is named for.
   :searching  | _     => false
 }
 
